@@ -1,0 +1,57 @@
+// The two wheels, and what a swap does to the letters on them.
+
+pub const most_letters = 8
+
+pub type Letters = List<u8>
+pub type WheelSize = Int where 1 <= it < most_letters
+
+// How many letters each wheel carries. A word begins on the left wheel and ends on the right.
+pub data Wheels { left: WheelSize, right: WheelSize } where left != right
+
+// Two places in a word, one on each wheel.
+pub data Pair { left: Int, right: Int }
+
+pub fn Pair.has(self, place: Int) -> Bool { place == @left or place == @right }
+
+pub fn Wheels.size(self) -> Int { @left + @right }
+
+// Both wheels move on by one letter at each step, so each is at its mark after a whole turn.
+pub fn Wheels.are_home(self, step: Size) -> Bool { step % @left == 0 and step % @right == 0 }
+
+// The number of steps until both wheels are back at their marks together.
+pub fn Wheels.lap(self) -> Size {
+  claim result > 0 and @are_home(result)
+  claim every step in 1..result { not @are_home(step) }
+
+  for step in 1..@left * @right {
+    if @are_home(step) { return step }
+  }
+
+  @left * @right
+}
+
+// At their marks, the wheels touch where the word is split, so that it reads across them. They turn
+// in opposite directions, and so the places that meet move outward from the split.
+pub fn Wheels.pair_at(self, step: Size) -> Pair {
+  claim 0 <= result.left < @left <= result.right < @size()
+
+  Pair { left: @left - 1 - step % @left, right: @left + step % @right }
+}
+
+// The letters after a press at this step.
+pub fn Wheels.swapped(self, take letters: Letters, step: Size) -> Letters {
+  require letters.size == @size()
+  spec pair = @pair_at(step)
+
+  // A swap never adds, loses or changes a letter.
+  claim result.size == letters.size and is_permutation(result, letters)
+
+  // The two letters that meet trade places, and the others stay where they are.
+  claim result[pair.left] == letters[pair.right] and result[pair.right] == letters[pair.left]
+  claim every place in 0..letters.size { pair.has(place) or result[place] == letters[place] }
+
+  meeting = @pair_at(step)
+  var traded = letters
+  traded.swap(meeting.left, meeting.right)
+  traded
+}
