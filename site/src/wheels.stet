@@ -39,7 +39,7 @@ pub fn Wheels.pair_at(self, step: Size) -> Pair {
 }
 
 // The letters after a press at this step.
-pub fn Wheels.swapped(self, take letters: Letters, step: Size) -> Letters {
+pub fn Wheels.swapped(self, letters: Letters, step: Size) -> Letters {
   require letters.size == @size()
   spec pair = @pair_at(step)
 
@@ -54,4 +54,9 @@ pub fn Wheels.swapped(self, take letters: Letters, step: Size) -> Letters {
   var traded = letters
   traded.swap(meeting.left, meeting.right)
   traded
+}
+
+// Each lap brings the same pairs together, so one lap has every swap that there is.
+pub proof fn laps_repeat(wheels: Wheels, step: Size) {
+  claim wheels.pair_at(step % wheels.lap()) == wheels.pair_at(step)
 }
