@@ -1,0 +1,65 @@
+// A pair of words that can be played. `Puzzle.between` is the only way to make one.
+import ./search { Route, followed, shortest_route }
+import ./wheels { Letters, Wheels, most_letters }
+
+// It takes three letters to fill two wheels of different sizes.
+pub const fewest_letters = 3
+
+pub type Puzzle {
+  pub readonly wheels: Wheels,
+  pub readonly start: Letters,
+  pub readonly target: Letters,
+  pub readonly solution: Route,
+}
+  claim @start.size == @wheels.size() and @start != @target
+  // A pair of words with no solution is never offered.
+  claim followed(@wheels, @start, @solution) == @target
+  // Par is the fewest swaps that reach the target.
+  claim every route: Route {
+    if followed(@wheels, @start, route) == @target { route.size >= @solution.size }
+  }
+
+pub fn Puzzle.par(self) -> Size { @solution.size }
+
+pub table Refusal | reason: Str {
+  not_letters     | "Use just the letters A to Z."
+  wrong_size      | "Each word needs from 3 to 8 letters."
+  same_word       | "Those are the same word, so there'd be nothing to swap."
+  no_solution     | "No swaps can do that. Both words need exactly the same letters."
+}
+
+// Splits the word as evenly as a solution allows. Wheels whose sizes share a factor keep some
+// letters apart for ever, so being anagrams isn't always enough.
+pub fn Puzzle.between(first_word: Str, second_word: Str) -> Puzzle fails Refusal {
+  claim if succeeds {
+    result.start == first_word.trim().upper_ascii().bytes
+      and result.target == second_word.trim().upper_ascii().bytes
+  }
+
+  (start, target) = (letters_of(first_word), letters_of(second_word))
+  if start == target { fail Refusal.same_word }
+
+  // The search would find this out too, but only after trying every arrangement.
+  if start.sorted() != target.sorted() { fail Refusal.no_solution }
+
+  for left in reverse 1..=(start.size - 1) / 2 {
+    wheels = Wheels { left, right: start.size - left }
+    if shortest_route(wheels, start, target) is some(solution) {
+      return Puzzle { wheels, start, target, solution }
+    }
+  }
+
+  fail Refusal.no_solution
+}
+
+fn letters_of(word: Str) -> Letters {
+  capitals = word.trim().upper_ascii()
+  if not capitals.bytes.all(letter => letter is 'A'..='Z') { fail Refusal.not_letters }
+  if not fewest_letters <= capitals.size <= most_letters { fail Refusal.wrong_size }
+  capitals.bytes
+}
+
+// The letters as a word in a sentence, such as "lemon".
+pub fn word(letters: Letters) -> Text { letters.utf8_lossy().lower_ascii() }
+
+pub fn Puzzle.title(self) -> Text { "{word(@start)} into {word(@target)}" }

@@ -1,0 +1,33 @@
+import random
+
+expect Puzzle.between("lemon", "melon").par() == 1
+expect Puzzle.between(" Lemon ", "MELON").title() == "lemon into melon"
+expect Puzzle.between("cat", "act").wheels == Wheels { left: 1, right: 2 }
+
+expect Puzzle.between("lemon", "mango") fails Refusal.no_solution
+expect Puzzle.between("lemon", "melons") fails Refusal.no_solution
+expect Puzzle.between("loop", "poll") fails Refusal.no_solution
+expect Puzzle.between("lemon", "LEMON") fails Refusal.same_word
+expect Puzzle.between("on", "no") fails Refusal.wrong_size
+expect Puzzle.between("", "") fails Refusal.wrong_size
+expect Puzzle.between("orchestra", "carthorse") fails Refusal.wrong_size
+expect Puzzle.between("café", "face") fails Refusal.not_letters
+expect Puzzle.between("a cat", "a act") fails Refusal.not_letters
+
+test "six letters are split two and four only if that has a solution" {
+  expect Puzzle.between("united", "untied").wheels == Wheels { left: 1, right: 5 }
+  expect Puzzle.between("sacred", "scared").wheels == Wheels { left: 2, right: 4 }
+}
+
+test "any shuffle of up to seven letters is accepted, and its solution works" (seed: u32) {
+  var rng = random.new(seed)
+  start = List.filled_by(3 + rng.below(5), _ => u8(65 + rng.below(6)))
+  var target = copy start
+  rng.shuffle(edit target)
+  if target == start { return }
+
+  puzzle = Puzzle.between(start.utf8_lossy(), target.utf8_lossy())
+  var letters = copy start
+  for step in puzzle.solution { letters = puzzle.wheels.swapped(letters, step) }
+  expect letters == target
+}
