@@ -51,7 +51,7 @@ pub fn Wheels.swapped(self, letters: Letters, step: Size) -> Letters {
   claim every place in 0..letters.size { pair.has(place) or result[place] == letters[place] }
 
   meeting = @pair_at(step)
-  var traded = letters
+  var traded = copy letters
   traded.swap(meeting.left, meeting.right)
   traded
 }

@@ -1,0 +1,92 @@
+// One attempt at a puzzle.
+import ./puzzle { Puzzle }
+import ./search { Route, followed, shortest_route }
+import ./wheels { Letters, Pair }
+
+pub type Game {
+  pub readonly puzzle: Puzzle,
+  pub readonly letters: Letters,
+  // How far the wheels have turned since they were last at their marks together.
+  pub readonly step: Size = 0,
+  pub readonly swaps: Route = [],
+}
+  claim @step < @puzzle.wheels.lap()
+  claim every step in @swaps { step < @puzzle.wheels.lap() }
+  // The letters are always the first word's, and only the swaps that are counted have moved them.
+  claim @letters.size == @puzzle.start.size and is_permutation(@letters, @puzzle.start)
+  claim @letters == followed(@puzzle.wheels, @puzzle.start, @swaps)
+
+pub fn Game.new(puzzle: Puzzle) -> Game { Game { puzzle, letters: puzzle.start } }
+
+pub fn Game.meeting(self) -> Pair { @puzzle.wheels.pair_at(@step) }
+
+pub fn Game.is_right(self, place: Int) -> Bool { @letters[place] == @puzzle.target[place] }
+
+pub fn Game.right_count(self) -> Int {
+  List.filled_by(@letters.size, place => place).count(place => @is_right(place))
+}
+
+pub fn Game.is_spelled(self) -> Bool { @letters == @puzzle.target }
+
+pub fn Game.is_won(self) -> Bool {
+  claim result
+    == (@letters == @puzzle.target
+      and @step % @puzzle.wheels.left == 0
+      and @step % @puzzle.wheels.right == 0)
+
+  // Nobody can beat par.
+  claim if result { @swaps.size >= @puzzle.par() }
+
+  @is_spelled() and @puzzle.wheels.are_home(@step)
+}
+
+// Turns the wheels on by one letter. Once the game is won, they stay at their marks.
+pub fn Game.turn(edit self) {
+  claim identical(self, Game { ..old self, step: @step })
+  claim if old @is_won() { @is_won() }
+
+  if not @is_won() { @step = (@step + 1) % @puzzle.wheels.lap() }
+}
+
+pub fn Game.turn_back(edit self) {
+  claim identical(self, Game { ..old self, step: @step })
+  claim if old @is_won() { @is_won() }
+
+  if not @is_won() { @step = (@step - 1).floor_mod(@puzzle.wheels.lap()) }
+}
+
+pub fn Game.swap(edit self) {
+  // A stray press can't spoil a word that's on its way home.
+  claim if old @is_spelled() {
+    identical(self, old self)
+  } else {
+    @swaps == old @swaps + [old @step]
+  }
+
+  if @is_spelled() { return }
+  @letters = @puzzle.wheels.swapped(@letters, @step)
+  @swaps.push(@step)
+}
+
+// Winds the wheels back to the last swap, and takes it back.
+pub fn Game.undo(edit self) {
+  claim if old @is_spelled() { identical(self, old self) }
+
+  if @is_spelled() { return }
+  @step = @swaps.pop() else return
+  @letters = @puzzle.wheels.swapped(@letters, @step)
+}
+
+// The first swap of a shortest way from here to the target.
+pub fn Game.best_swap(self) -> Pair? {
+  route = try shortest_route(@puzzle.wheels, @letters, @puzzle.target)
+  @puzzle.wheels.pair_at(try route.first())
+}
+
+// How far the drawn object has changed. It's 0 at the start and 1 when every letter is right, and
+// falls toward -1 if letters that began in the right place are moved out of it.
+pub fn Game.progress(self) -> F64 {
+  right_at_start = Game(@puzzle).right_count()
+  gained = @right_count() - right_at_start
+  F64(gained) / F64(if gained < 0 { right_at_start } else { @letters.size - right_at_start })
+}

@@ -1,0 +1,62 @@
+fn lemon() -> Game { Game(Puzzle.between("lemon", "melon")) }
+
+fn Game.turn_by(edit self, steps: Int) {
+  for _ in 0..steps { @turn() }
+}
+
+test "a spelled word wins only when both wheels are back at their marks" {
+  var game = lemon()
+  game.turn_by(3)
+  game.swap()
+  for _ in 0..3 {
+    expect game.is_spelled() and not game.is_won()
+    game.swap()
+    game.turn()
+  }
+
+  expect game.is_won() and game.swaps == [3] and game.progress() == 1.0
+}
+
+test "a last swap at the marks wins at once" {
+  var game = Game(Puzzle.between("cat", "act"))
+  game.swap()
+  expect game.is_won()
+}
+
+test "undo goes back to the last swap, even from a later lap" {
+  var game = lemon()
+  game.undo()
+  game.turn_back()
+  game.swap()
+  expect game.letters == "NEMOL".bytes and game.right_count() == 2
+  expect game.progress() == -1.0 / 3.0
+  game.turn_by(9)
+  game.undo()
+  expect game.letters == "LEMON".bytes and game.step == 5 and game.swaps.is_empty()
+  expect game.progress() == 0.0
+}
+
+type Move = turn | turn_back | swap | undo
+
+test "from any muddle, following the hints spells the target" (moves: List<Move>) {
+  (start, target) = each(("earth", "heart"), ("sacred", "scared"), ("rescue", "secure"))
+  var game = Game(Puzzle.between(start, target))
+  for move in moves {
+    match move {
+      :turn => game.turn()
+      :turn_back => game.turn_back()
+      :swap => game.swap()
+      :undo => game.undo()
+    }
+  }
+
+  shortest =
+    shortest_route(game.puzzle.wheels, game.letters, game.puzzle.target) else panic("stuck")
+  for _ in shortest {
+    hint = game.best_swap() else panic("no hint")
+    while game.meeting() != hint { game.turn() }
+    game.swap()
+  }
+
+  expect game.is_spelled() and game.best_swap() is none
+}
