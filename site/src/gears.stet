@@ -1,0 +1,73 @@
+// Where the wheels and their letters are drawn. A wheel's radius and its teeth are in proportion to
+// its letters, so the two roll on each other as real gears would.
+import ./geometry { Point, origin }
+import ./wheels { Wheels }
+
+pub const width = 640.0
+pub const height = 440.0
+
+const teeth_per_letter = 8
+const largest_radius = 188.0
+const largest_tile = 37.0
+
+pub data Gear { center: Point, radius: F64, letters: Int, is_left: Bool }
+pub data Gears { left: Gear, right: Gear, tile_radius: F64 }
+
+pub fn Gears.of(wheels: Wheels) -> Gears {
+  unit = min(
+    (width / 2.0 - 16.0) / F64(wheels.size()),
+    largest_radius / F64(max(wheels.left, wheels.right)),
+  )
+  (left, right) = (unit * F64(wheels.left), unit * F64(wheels.right))
+  y = height / 2.0 + 10.0
+
+  Gears {
+    left: Gear {
+      center: Point { x: width / 2.0 - right, y },
+      radius: left,
+      letters: wheels.left,
+      is_left: true,
+    },
+    right: Gear {
+      center: Point { x: width / 2.0 + left, y },
+      radius: right,
+      letters: wheels.right,
+      is_left: false,
+    },
+    tile_radius: min(largest_tile, min(left, right) - 10.0),
+  }
+}
+
+// Where a place in the word is, after a number of steps that needn't be whole.
+pub fn Gears.socket(self, place: Int, steps: F64) -> Point {
+  split = @left.letters
+  (gear, turns) = if place < split {
+    (@left, F64(place + 1) / F64(split))
+  } else {
+    (@right, 0.5 + F64(place - split) / F64(@right.letters))
+  }
+
+  gear.center.around(max(0.0, gear.radius - @tile_radius - 28.0), turns + gear.turns(steps))
+}
+
+// The left wheel turns clockwise, and drives the right one the other way.
+pub fn Gear.turns(self, steps: F64) -> F64 {
+  (if @is_left { steps } else { -steps }) / F64(@letters)
+}
+
+pub fn Gear.tooth_height(self) -> F64 { min(8.0, 0.16 * @radius / F64(@letters)) }
+
+// The corners of the teeth, round the origin. The left wheel has a tooth where the right has a gap.
+pub fn Gear.corners(self) -> Text {
+  teeth = @letters * teeth_per_letter
+  offset = if @is_left { 0.0 } else { 0.5 }
+  var corners = List<Text>()
+  for tooth in 0..teeth {
+    for (along, outward) in [(-0.3, -1.0), (-0.1, 1.0), (0.1, 1.0), (0.3, -1.0)] {
+      turns = (F64(tooth) + offset + along) / F64(teeth)
+      corners.push(origin.around(@radius - 3.0 + outward * @tooth_height(), turns).svg())
+    }
+  }
+
+  corners.join(" ")
+}

@@ -1,0 +1,14 @@
+test "the letters that a press would swap are drawn nearest to where the wheels touch" {
+  (left, right) = each((1, 2), (1, 3), (2, 3), (2, 4), (1, 5), (3, 4), (3, 5))
+  sizes = Wheels { left, right }
+  gears = Gears.of(sizes)
+  touch = gears.left.center.around(gears.left.radius, 0.0)
+  expect touch.distance(gears.right.center.around(gears.right.radius, 0.5)) < 0.001
+
+  places = List.filled_by(sizes.size(), place => place)
+  for step in 0..sizes.lap() {
+    gaps = places.map(place => gears.socket(place, F64(step)).distance(touch))
+    expect places[..left].min_by(place => gaps[place]) == sizes.pair_at(step).left
+    expect places[left..].min_by(place => gaps[place]) == sizes.pair_at(step).right
+  }
+}
