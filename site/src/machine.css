@@ -1,0 +1,17 @@
+.machine { display: block; width: 100%; }
+
+.wheel { --rind: #3f9d56; --pith: #e9f6d3; --flesh: #f4675f; }
+.wheel.lemon { --rind: #f2b90f; --pith: #fffbe3; --flesh: #ffdf55; }
+
+.rind { fill: var(--rind); stroke: var(--rind); stroke-width: 4; stroke-linejoin: round; }
+.pith { fill: var(--pith); }
+.flesh { fill: var(--flesh); }
+.seed { fill: #7a2a2a; }
+line { stroke: var(--pith); stroke-width: 4; }
+
+.wheel-mark { fill: var(--ink); }
+.frame-mark { fill: var(--paper); stroke: var(--ink); stroke-width: 2.5; stroke-linejoin: round; transition: fill 0.15s; }
+.home .frame-mark { fill: var(--ink); }
+
+.gate { fill: #ffffff70; stroke: var(--ink); stroke-width: 4; transition: opacity 0.4s; }
+.gate.shut { opacity: 0; }

@@ -1,0 +1,50 @@
+// The game on the screen, and all that a player can do to it.
+import ./game { Game }
+import ./motion { Flight, Motion }
+import ./puzzle { Puzzle }
+
+// The wheels wait at their marks for long enough to read the word.
+const at_the_marks = Motion { delay: 1.5 }
+
+const first_puzzle = Puzzle.between("lemon", "melon")
+
+pub var game = Game(first_puzzle)
+pub var motion = at_the_marks
+
+// The round is over once the wheels are seen to be home.
+pub live is_over = @game.is_won() and @motion.is_settled()
+live is_driven = not @game.is_spelled()
+
+pub fn swap() {
+  if @game.is_spelled() { return }
+  @motion.flight = Flight { pair: @game.meeting() }
+  @game.swap()
+  if @game.is_spelled() { @motion.glide(0) }
+}
+
+task animate {
+  run while not @is_over
+
+  var last_frame = await Window.next_frame()
+  loop {
+    now = await Window.next_frame()
+
+    // A hidden tab gets no frames, and the wheels shouldn't leap when it comes back.
+    advance(min(now - last_frame, 100.0) / 1000.0)
+    last_frame = now
+  }
+}
+
+fn advance(seconds: F64) {
+  @motion.settle(seconds)
+  if @is_driven and @motion.drive(seconds, 1.4) { @game.turn() }
+  if @game.is_spelled() and @motion.flight is none { spin_home() }
+}
+
+// There's nothing left to decide, so the rest of the lap goes by quickly.
+fn spin_home() {
+  while not @game.is_won() {
+    @game.turn()
+    @motion.glide(1)
+  }
+}
