@@ -1,9 +1,36 @@
 import ./machine { Machine }
 import ./play
+import ./puzzle { word }
+import ./word_row { WordRow }
 
 view Page() {
-  <main>
-    <Machine/>
-    <button on.click={play.swap()}>"Swap"</button>
-  </main>
+  <div class="page">
+    <header>
+      <hgroup>
+        <h1>
+          <b>{word(play.game.puzzle.start)}</b> <i>" into "</i> <b>
+            {word(play.game.puzzle.target)}
+          </b>
+        </h1>
+      </hgroup>
+    </header>
+    <main>
+      <section class="object" aria-label="The word so far">
+        <WordRow/>
+        <Tally/>
+      </section>
+      <section class="works" aria-label="The wheels">
+        <Machine/>
+        <button on.click={play.swap()}>"Swap"</button>
+      </section>
+    </main>
+  </div>
+}
+
+view Tally() {
+  <dl class="tally">
+    <div><dt>"Swaps"</dt><dd>"{play.game.swaps.size}"</dd></div>
+    <div><dt>"Par"</dt><dd>"{play.game.puzzle.par()}"</dd></div>
+    <div><dt>"In place"</dt><dd>"{play.game.right_count()}/{play.game.letters.size}"</dd></div>
+  </dl>
 }

@@ -1,4 +1,4 @@
-.machine { display: block; width: 100%; }
+.machine { display: block; width: 100%; max-height: max(13rem, 100dvh - 21rem); }
 
 .wheel { --rind: #3f9d56; --pith: #e9f6d3; --flesh: #f4675f; }
 .wheel.lemon { --rind: #f2b90f; --pith: #fffbe3; --flesh: #ffdf55; }
@@ -15,3 +15,6 @@ line { stroke: var(--pith); stroke-width: 4; }
 
 .gate { fill: #ffffff70; stroke: var(--ink); stroke-width: 4; transition: opacity 0.4s; }
 .gate.shut { opacity: 0; }
+
+.wanted circle { fill: var(--ink); stroke: #fff; stroke-width: 2; }
+.wanted text { fill: #fff; font: 700 17px var(--font-heading); text-anchor: middle; }

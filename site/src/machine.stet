@@ -26,6 +26,7 @@ pub view Machine() {
         <circle class="edge" cy="3" r={@layout.tile_radius}/>
         <circle class="face" r={@layout.tile_radius}/>
         <text font-size={@layout.tile_radius * 1.25} dy="0.35em">"{Char(letter)}"</text>
+        if not play.game.is_right(place) { <Wanted letter={play.game.puzzle.target[place]}/> }
       </g>
     }
   </svg>
@@ -35,6 +36,14 @@ fn tile_center(on: Gears, place: Int, at: F64) -> Point {
   socket = on.socket(place, at)
   (from, amount) = play.motion.arrival(place) else return socket
   on.socket(from, at).arc_toward(socket, amount, on.tile_radius)
+}
+
+// A tag on a tile, with the letter that belongs there.
+view Wanted(letter: u8) {
+  <g class="wanted" transform="translate({origin.around(@layout.tile_radius + 3.0, 0.14).svg()})">
+    <circle r="14"/>
+    <text dy="0.35em">"{Char(letter)}"</text>
+  </g>
 }
 
 // Each wheel is cut like a slice of fruit, with a mark on its rind and another on the frame above.

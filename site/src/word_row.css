@@ -1,0 +1,10 @@
+.word { display: block; width: 100%; aspect-ratio: 400 / 146; }
+
+.lemon { fill: #ffdf55; }
+.melon { fill: #f4867e; }
+
+.bridge { fill: none; stroke: var(--ink); stroke-width: 4; }
+.tile.meeting .face { stroke-width: 5; }
+
+.goal { fill: var(--ink); font: 700 24px var(--font-heading); text-anchor: middle; }
+.goal.met { fill: #5f8a70; }
