@@ -20,4 +20,7 @@ body { background: var(--paper); color: var(--ink); }
 .tile > text { fill: var(--ink); font-family: var(--font-heading); font-weight: 700; text-anchor: middle; transition: fill 0.3s; }
 .tile.right .face { fill: var(--leaf); }
 .tile.right > text { fill: #fff; }
+.tile.hinted .face { fill: #2563c9; }
+.tile.hinted > text { fill: #fff; }
+
 svg { user-select: none; }

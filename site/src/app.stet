@@ -1,10 +1,13 @@
+import widgets/tooltips
+import ./commands
+import ./controls { Controls }
 import ./machine { Machine }
 import ./play
 import ./puzzle { word }
 import ./word_row { WordRow }
 
 view Page() {
-  <div class="page">
+  <div class="page" on.keydown={commands.press_key(event)}>
     <header>
       <hgroup>
         <h1>
@@ -21,9 +24,10 @@ view Page() {
       </section>
       <section class="works" aria-label="The wheels">
         <Machine/>
-        <button on.click={play.swap()}>"Swap"</button>
+        <Controls/>
       </section>
     </main>
+    <tooltips.Tooltips/>
   </div>
 }
 

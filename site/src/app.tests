@@ -21,7 +21,7 @@ test "the wheels turn by themselves, and a press trades the pair that meet" {
     wait(1.4s)
   }
 
-  tab.click("Swap")
+  tab.click("Swap L and O")
   expect on_wheels(tab) == "OEMLN" and in_row(tab) == "OEMLN"
   expect tally(tab) == "1 1 2/5"
 }

@@ -1,4 +1,4 @@
-import test_tabs { BrowserTab, css }
+import test_tabs { BrowserTab, css, open_tab }
 
 pub fn on_wheels(tab: BrowserTab) -> Text { tab.texts(css(".machine .tile > text")).join("") }
 
@@ -9,3 +9,21 @@ pub fn meeting(tab: BrowserTab) -> Text { tab.texts(css(".word .meeting")).join(
 
 // The swaps, the par and the letters in place.
 pub fn tally(tab: BrowserTab) -> Text { tab.texts(css(".tally dd")).join(" ") }
+
+pub fn status(tab: BrowserTab) -> Text { tab.texts(css(".controls [role=status]")).join("") }
+
+pub fn open_paused(address: Str = "/") -> BrowserTab {
+  tab = open_tab(address)
+  tab.click("Pause")
+  tab
+}
+
+// Turns the wheels by hand until these two letters meet, and swaps them.
+pub fn swap(tab: BrowserTab, pair: Str) {
+  for _ in 0..15 {
+    if meeting(tab) == pair { return tab.click(css(".big")) }
+    tab.click("Turn ahead")
+  }
+
+  panic("the letters never met")
+}

@@ -2,6 +2,7 @@
 import ./game { Game }
 import ./motion { Flight, Motion }
 import ./puzzle { Puzzle }
+import ./wheels { Pair }
 
 // The wheels wait at their marks for long enough to read the word.
 const at_the_marks = Motion { delay: 1.5 }
@@ -10,20 +11,60 @@ const first_puzzle = Puzzle.between("lemon", "melon")
 
 pub var game = Game(first_puzzle)
 pub var motion = at_the_marks
+pub var is_paused = Window.matches_media("(prefers-reduced-motion: reduce)")
+pub var hint: Pair? = none
 
 // The round is over once the wheels are seen to be home.
 pub live is_over = @game.is_won() and @motion.is_settled()
-live is_driven = not @game.is_spelled()
+live is_driven = not @is_paused and not @game.is_spelled()
+pub live can_undo = not @game.is_spelled() and not @game.swaps.is_empty()
 
 pub fn swap() {
   if @game.is_spelled() { return }
   @motion.flight = Flight { pair: @game.meeting() }
   @game.swap()
+  @hint = none
   if @game.is_spelled() { @motion.glide(0) }
 }
 
+pub fn undo() {
+  if not @can_undo { return }
+  step_before = @game.step
+  @game.undo()
+  @hint = none
+  @motion.glide(-(step_before - @game.step).floor_mod(@game.puzzle.wheels.lap()))
+  @motion.flight = Flight { pair: @game.meeting() }
+}
+
+pub fn turn_ahead() {
+  if @game.is_spelled() { return }
+  @game.turn()
+  @motion.glide(1)
+}
+
+pub fn turn_back() {
+  if @game.is_spelled() { return }
+  @game.turn_back()
+  @motion.glide(-1)
+}
+
+pub fn toggle_pause() {
+  @is_paused = not @is_paused
+  @motion.glide(0)
+}
+
+pub fn show_hint() {
+  if @hint is none { @hint = @game.best_swap() }
+}
+
+pub fn restart() {
+  @game = Game(@game.puzzle)
+  @motion = at_the_marks
+  @hint = none
+}
+
 task animate {
-  run while not @is_over
+  run while @is_driven or not @motion.is_settled()
 
   var last_frame = await Window.next_frame()
   loop {

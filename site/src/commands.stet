@@ -1,0 +1,37 @@
+// What the game's buttons and keys do. Both come from one table, so they can't disagree.
+import widgets/shortcuts
+import ./play
+
+pub table Command | label: Str   | keys: Str | key_name: Str {
+  swap            | "Swap"       | "space"   | "Space"
+  turn_back       | "Turn back"  | "left"    | "←"
+  pause           | "Pause"      | "p"       | "P"
+  turn_ahead      | "Turn ahead" | "right"   | "→"
+  undo            | "Undo"       | "u"       | "U"
+  restart         | "Restart"    | "r"       | "R"
+  hint            | "Hint"       | "h"       | "H"
+}
+
+pub const all_shortcuts =
+  Command.all.map(id => shortcuts.Command { id, label: id.label, keys: id.keys })
+
+var listener = shortcuts.Listener()
+
+pub fn run(command: Command) {
+  match command {
+    :swap => play.swap()
+    :turn_back => play.turn_back()
+    :pause => play.toggle_pause()
+    :turn_ahead => play.turn_ahead()
+    :undo => play.undo()
+    :restart => play.restart()
+    :hint => play.show_hint()
+  }
+}
+
+pub fn press_key(event: KeyEvent) {
+  command = @listener.press(event, all_shortcuts) else return
+
+  // Holding an arrow keeps the wheels turning, but holding Space mustn't run up swaps.
+  if not event.repeat or command is :turn_ahead | :turn_back { run(command) }
+}

@@ -1,0 +1,67 @@
+// The button that swaps, and the smaller ones under it.
+import icons { Icon }
+import ./commands { Command }
+import ./play
+import ./wheels { Pair }
+
+pub view Controls() {
+  live is_spelled = play.game.is_spelled()
+
+  <div class="controls">
+    <p role="status">{advice()}</p>
+    <div class="main-row">
+      <button class="big" disabled={@is_spelled} on.click={commands.run(:swap)}>
+        if @is_spelled { "Heading home…" } else { "Swap {letters_at(play.game.meeting(), "and")}" }
+      </button>
+      if not @is_spelled { <ComingUp/> }
+    </div>
+    <div class="tools">
+      <Tool command={:turn_back} disabled={@is_spelled}><Icon name={icons.step_back}/></Tool>
+      <Tool command={:pause} aria-pressed={play.is_paused}><Icon name={icons.pause}/></Tool>
+      <Tool command={:turn_ahead} disabled={@is_spelled}><Icon name={icons.step_forward}/></Tool>
+      <Tool command={:undo} disabled={not play.can_undo}><Icon name={icons.undo_2}/></Tool>
+      <Tool command={:restart}><Icon name={icons.rotate_ccw}/></Tool>
+      <Tool command={:hint} disabled={@is_spelled}><Icon name={icons.lightbulb}/></Tool>
+    </div>
+  </div>
+}
+
+view ComingUp() {
+  <p class="coming">
+    "then"
+    for ahead in 1..=3 {
+      <span>{letters_at(play.game.puzzle.wheels.pair_at(play.game.step + ahead), "·")}</span>
+    }
+  </p>
+}
+
+view Tool(command: Command, children: view(), ...button) {
+  <button
+    class="ghost tool"
+    data-tip={command.label}
+    data-tip-keys={command.key_name}
+    on.click={commands.run(command)}
+    ...
+  >
+    children()
+    {command.label}
+  </button>
+}
+
+fn letters_at(pair: Pair, joiner: Str) -> Text {
+  "{Char(play.game.letters[pair.left])} {joiner} {Char(play.game.letters[pair.right])}"
+}
+
+fn advice() -> Text {
+  target = play.game.puzzle.target.utf8_lossy()
+  if play.game.is_spelled() { return "That spells {target}!" }
+  if play.hint is some(pair) {
+    return "Swap the blue {letters_at(pair, "and")} when they meet."
+  }
+
+  if play.is_paused {
+    return "The wheels are paused. Turn them by hand, and take your time."
+  }
+
+  "Spell {target}. Each press trades the two letters where the wheels touch."
+}

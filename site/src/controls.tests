@@ -1,0 +1,72 @@
+import test_tabs { css, open_blank_tab, open_tab, wait }
+import ./helpers { in_row, meeting, open_paused, status, swap, tally }
+
+with test_tabs
+
+test "paused wheels stay still, turn by hand in both directions, and go on afterward" {
+  tab = open_paused()
+  wait(5s)
+  expect meeting(tab) == "EM" and tab.texts(css(".coming span")) == ["L · O", "E · N", "L · M"]
+  tab.click("Turn back")
+  expect tab.is_visible("Swap L and N")
+  expect tab.texts(css(".coming span")) == ["E · M", "L · O", "E · N"]
+  tab.click("Turn ahead")
+  tab.click("Turn ahead")
+  wait(1s)
+  expect tab.attribute(css(".lemon .turning"), "transform") == "rotate(180.0)"
+  expect tab.attribute(css(".wheel:not(.lemon) .turning"), "transform") == "rotate(-120.0)"
+  expect meeting(tab) == "LO" and tab.count(css(".wheel.home")) == 0
+  tab.click("Pause")
+  wait(2s)
+  expect meeting(tab) == "EN"
+}
+
+test "undo takes back one swap at a time, and restart takes back them all" {
+  tab = open_paused()
+  expect tab.is_disabled("Undo")
+  swap(tab, "LO")
+  swap(tab, "EN")
+  tab.click("Turn ahead")
+  expect in_row(tab) == "ONMLE" and tally(tab) == "2 1 0/5"
+  tab.click("Undo")
+  expect in_row(tab) == "OEMLN" and meeting(tab) == "EN" and tally(tab) == "1 1 2/5"
+  tab.click("Restart")
+  expect in_row(tab) == "LEMON" and meeting(tab) == "EM" and tally(tab) == "0 1 3/5"
+}
+
+test "a hint marks a best swap, and goes when the letters change" {
+  tab = open_paused()
+  tab.click("Hint")
+  expect status(tab) == "Swap the blue L and M when they meet."
+  expect tab.texts(css(".hinted > text")) == ["L", "M", "L", "M"]
+  swap(tab, "EN")
+  expect tab.count(css(".hinted")) == 0
+  tab.click("Hint")
+  expect tab.count(css(".hinted")) == 4
+  tab.click("Undo")
+  expect tab.count(css(".hinted")) == 0
+}
+
+test "Space swaps just once, whichever button was last clicked" {
+  tab = open_paused()
+  tab.press("space")
+  expect tally(tab) == "1 1 2/5" and tab.attribute("Pause", "aria-pressed") == "true"
+  tab.click("Swap M and E")
+  tab.press("space")
+  expect tally(tab) == "3 1 2/5"
+}
+
+test "keys can't disturb a spelled word, which comes home even while paused" {
+  tab = open_tab("/")
+  for key in ["p", "left", "left", "left", "space", "space", "u", "right", "h"] { tab.press(key) }
+  wait(3s)
+  expect tally(tab) == "1 1 5/5" and tab.count(css(".wheel.home")) == 2
+}
+
+test "the wheels start paused for someone who asks for less motion" {
+  tab = open_blank_tab()
+  tab.set_reduced_motion(true)
+  tab.visit("/")
+  wait(5s)
+  expect meeting(tab) == "EM"
+}
