@@ -2,6 +2,7 @@ import widgets/tooltips
 import ./commands
 import ./controls { Controls }
 import ./machine { Machine }
+import ./picture { Picture }
 import ./play
 import ./puzzle { word }
 import ./word_row { WordRow }
@@ -19,6 +20,7 @@ view Page() {
     </header>
     <main>
       <section class="object" aria-label="The word so far">
+        <Picture/>
         <WordRow/>
         <Tally/>
       </section>

@@ -1,5 +1,5 @@
-import test_tabs { css, open_tab, wait }
-import ./helpers { in_row, meeting, on_wheels, tally }
+import test_tabs { css, open_tab, role, wait }
+import ./helpers { in_row, meeting, on_wheels, open_paused, swap, tally }
 
 with test_tabs
 
@@ -24,4 +24,23 @@ test "the wheels turn by themselves, and a press trades the pair that meet" {
   tab.click("Swap L and O")
   expect on_wheels(tab) == "OEMLN" and in_row(tab) == "OEMLN"
   expect tally(tab) == "1 1 2/5"
+}
+
+test "the lemon wilts after a bad swap, and becomes a melon when the letters are right" {
+  (yellow, red) =
+    (css(`.picture [fill="rgb(255 219 61)"]`), css(`.picture [fill="rgb(244 103 95)"]`))
+  body = css(".picture path:first-child")
+  tab = open_paused()
+  fresh = tab.attribute(body, "d")
+  swap(tab, "EM")
+  wait(2s)
+  expect tab.is_visible(role(:img, "Picture: lemon, wilting")) and tab.attribute(body, "d") != fresh
+  tab.click("Undo")
+  wait(2s)
+  expect tab.attribute(body, "d") == fresh and tab.count(yellow) > 0 and tab.count(red) == 0
+  swap(tab, "LM")
+  wait(2s)
+  expect tab.is_visible(role(:img, "Picture: melon"))
+    and tab.count(yellow) == 0
+    and tab.count(red) == 1
 }
