@@ -1,6 +1,7 @@
 .page { display: grid; grid-template-rows: auto 1fr; max-width: 78rem; min-height: 100dvh; margin: auto; padding: 1rem 2rem; }
 
 header { display: flex; align-items: center; justify-content: space-between; gap: 0.5rem; }
+hgroup p { margin: 0; color: var(--muted-foreground); font-size: 0.75rem; letter-spacing: 0.08em; text-transform: uppercase; }
 h1 { margin: 0; font-size: clamp(1.05rem, 4vw, 2.2rem); line-height: 1.15; }
 h1 b { font-weight: 700; text-transform: capitalize; }
 h1 i { color: #c8403a; font-weight: 400; }

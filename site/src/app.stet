@@ -5,12 +5,16 @@ import ./machine { Machine }
 import ./picture { Picture }
 import ./play
 import ./puzzle { word }
+import ./rounds
 import ./word_row { WordRow }
 
 view Page() {
   <div class="page" on.keydown={commands.press_key(event)}>
     <header>
       <hgroup>
+        if play.round.position() is some(position) {
+          <p>"Round {position + 1} of {rounds.built_in.size}"</p>
+        }
         <h1>
           <b>{word(play.game.puzzle.start)}</b> <i>" into "</i> <b>
             {word(play.game.puzzle.target)}
@@ -20,7 +24,7 @@ view Page() {
     </header>
     <main>
       <section class="object" aria-label="The word so far">
-        <Picture/>
+        <Picture key={play.round.puzzle.title()}/>
         <WordRow/>
         <Tally/>
       </section>

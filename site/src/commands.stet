@@ -19,7 +19,7 @@ var listener = shortcuts.Listener()
 
 pub fn run(command: Command) {
   match command {
-    :swap => play.swap()
+    :swap => if play.is_over { play.next_round() } else { play.swap() }
     :turn_back => play.turn_back()
     :pause => play.toggle_pause()
     :turn_ahead => play.turn_ahead()

@@ -6,6 +6,7 @@
 .main-row { display: grid; justify-items: center; align-content: start; gap: 0.9rem; width: 100%; min-height: 6.3rem; }
 
 .big { width: min(100%, 21rem); height: 3.75rem; border: 2px solid var(--ink); border-radius: 2rem; background: var(--lemon); box-shadow: 0 5px 0 var(--ink); color: var(--ink); font: 700 1.4rem var(--font-heading); touch-action: manipulation; transition: translate 0.06s, box-shadow 0.06s; }
+.big.onward { background: var(--leaf); color: #fff; }
 .big:active { translate: 0 4px; box-shadow: 0 1px 0 var(--ink); }
 
 .coming { display: flex; align-items: center; gap: 0.4rem; margin: 0; color: var(--muted-foreground); font-size: 0.85rem; }

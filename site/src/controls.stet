@@ -10,8 +10,13 @@ pub view Controls() {
   <div class="controls">
     <p role="status">{advice()}</p>
     <div class="main-row">
-      <button class="big" disabled={@is_spelled} on.click={commands.run(:swap)}>
-        if @is_spelled { "Heading home…" } else { "Swap {letters_at(play.game.meeting(), "and")}" }
+      <button
+        class="big"
+        class.onward={play.is_over}
+        disabled={@is_spelled and not play.is_over}
+        on.click={commands.run(:swap)}
+      >
+        {big_label()}
       </button>
       if not @is_spelled { <ComingUp/> }
     </div>
@@ -50,6 +55,15 @@ view Tool(command: Command, children: view(), ...button) {
 
 fn letters_at(pair: Pair, joiner: Str) -> Text {
   "{Char(play.game.letters[pair.left])} {joiner} {Char(play.game.letters[pair.right])}"
+}
+
+fn big_label() -> Text {
+  if play.is_over {
+    return if play.round.next() is none { "The end" } else { "Next round" }
+  }
+
+  if play.game.is_spelled() { return "Heading home…" }
+  "Swap {letters_at(play.game.meeting(), "and")}"
 }
 
 fn advice() -> Text {

@@ -1,5 +1,4 @@
 // The drawn object, which changes shape as letters come right.
-import ./art/five_letters { lemon, melon }
 import ./geometry { mix }
 import ./morph { Morph }
 import ./play
@@ -8,7 +7,7 @@ import ./puzzle { word }
 const morph_ms = 900.0
 
 pub view Picture() {
-  live stages = Morph(lemon, melon)
+  live stages = Morph(play.round.before, play.round.after)
   live progress = play.game.progress()
   var shown = @progress
 

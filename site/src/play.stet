@@ -1,15 +1,14 @@
 // The game on the screen, and all that a player can do to it.
 import ./game { Game }
 import ./motion { Flight, Motion }
-import ./puzzle { Puzzle }
+import ./rounds { Round }
 import ./wheels { Pair }
 
 // The wheels wait at their marks for long enough to read the word.
 const at_the_marks = Motion { delay: 1.5 }
 
-const first_puzzle = Puzzle.between("lemon", "melon")
-
-pub var game = Game(first_puzzle)
+pub var round = rounds.built_in[0]
+pub var game = Game(@round.puzzle)
 pub var motion = at_the_marks
 pub var is_paused = Window.matches_media("(prefers-reduced-motion: reduce)")
 pub var hint: Pair? = none
@@ -57,8 +56,17 @@ pub fn show_hint() {
   if @hint is none { @hint = @game.best_swap() }
 }
 
+pub fn begin(chosen: Round) {
+  @round = chosen
+  restart()
+}
+
+pub fn next_round() {
+  if @round.next() is some(next) { begin(next) }
+}
+
 pub fn restart() {
-  @game = Game(@game.puzzle)
+  @game = Game(@round.puzzle)
   @motion = at_the_marks
   @hint = none
 }

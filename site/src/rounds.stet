@@ -1,0 +1,22 @@
+// The built-in anagrams. They're searched as the page is built, so a pair with no solution would
+// stop the build.
+import ./art/five_letters { beard, bread, canoe, earth, heart, lemon, melon, ocean }
+import ./drawing { Drawing }
+import ./puzzle { Puzzle }
+
+pub data Round { puzzle: Puzzle, before: Drawing, after: Drawing }
+
+pub const built_in: List<Round> = [
+  round("lemon", lemon, "melon", melon),
+  round("bread", bread, "beard", beard),
+  round("earth", earth, "heart", heart),
+  round("ocean", ocean, "canoe", canoe),
+]
+
+fn round(start: Str, before: Drawing, target: Str, after: Drawing) -> Round {
+  Round { puzzle: Puzzle.between(start, target), before, after }
+}
+
+pub fn Round.position(self) -> Int? { built_in.find_where(other => other.puzzle == @puzzle) }
+
+pub fn Round.next(self) -> Round? { built_in.get((try @position()) + 1) }

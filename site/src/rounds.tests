@@ -1,0 +1,45 @@
+import test_tabs { css, role, wait }
+import ./helpers { in_row, open_paused, swap, tally }
+
+// These were worked out by a separate program.
+const pars = [1, 2, 4, 5]
+
+expect built_in.map(it => it.puzzle.par()) == pars
+expect built_in.map(it => it.puzzle.start.size) == [5, 5, 5, 5]
+
+test "each round leads to the next, and following the hints wins it in par" with test_tabs {
+  set_time_limit(120s)
+  tab = open_paused()
+  tab.set_frame_rate(10)
+  for i, par in pars {
+    Round { puzzle, .. } = built_in[i]
+    (start, target) = (puzzle.start.utf8_lossy(), puzzle.target.utf8_lossy())
+    if i > 0 { tab.click("Next round") }
+    expect tab.is_visible("Round {i + 1} of {pars.size}") and in_row(tab) == start
+    expect tab.is_visible(role(:img, "Picture: {start.lower_ascii()}"))
+    for _ in 0..par {
+      tab.click("Hint")
+      while tab.count(css(".meeting.hinted")) < 2 { tab.click("Turn ahead") }
+      tab.press("space")
+    }
+
+    wait(3s)
+    expect in_row(tab) == target and tally(tab) == "{par} {par} {target.size}/{target.size}"
+    expect tab.is_visible(role(:img, "Picture: {target.lower_ascii()}"))
+  }
+
+  expect not tab.is_visible("Next round")
+}
+
+test "Space goes on to the next round, but only once the wheels are home" with test_tabs {
+  tab = open_paused()
+  swap(tab, "LM")
+  tab.press("space")
+  expect in_row(tab) == "MELON" and tab.is_disabled("Heading home…")
+  wait(2s)
+  expect tab.count(css(".wheel.home")) == 2
+  tab.press("space")
+  expect in_row(tab) == "BREAD" and tally(tab) == "0 2 2/5"
+  swap(tab, "RA")
+  expect tab.is_visible(role(:img, "Picture: 33% of the way from bread to beard"))
+}
