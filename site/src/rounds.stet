@@ -1,6 +1,10 @@
 // The built-in anagrams. They're searched as the page is built, so a pair with no solution would
 // stop the build.
 import ./art/five_letters { beard, bread, canoe, earth, heart, lemon, melon, ocean }
+import ./art/seven_letters {
+  jolly_roger, party, plaster, present, serpent, stapler, terrain, trainer,
+}
+import ./art/six_letters { lifebuoy, padlock, parrot, raptor }
 import ./drawing { Drawing }
 import ./puzzle { Puzzle }
 
@@ -11,6 +15,12 @@ pub const built_in: List<Round> = [
   round("bread", bread, "beard", beard),
   round("earth", earth, "heart", heart),
   round("ocean", ocean, "canoe", canoe),
+  round("rescue", lifebuoy, "secure", padlock),
+  round("raptor", raptor, "parrot", parrot),
+  round("plaster", plaster, "stapler", stapler),
+  round("pirates", jolly_roger, "parties", party),
+  round("present", present, "serpent", serpent),
+  round("terrain", terrain, "trainer", trainer),
 ]
 
 fn round(start: Str, before: Drawing, target: Str, after: Drawing) -> Round {
