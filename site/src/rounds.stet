@@ -1,5 +1,6 @@
 // The built-in anagrams. They're searched as the page is built, so a pair with no solution would
 // stop the build.
+import ./art/eight_letters { cupcake, shark, teardrop, worried_face }
 import ./art/five_letters { beard, bread, canoe, earth, heart, lemon, melon, ocean }
 import ./art/seven_letters {
   jolly_roger, party, plaster, present, serpent, stapler, terrain, trainer,
@@ -21,6 +22,8 @@ pub const built_in: List<Round> = [
   round("pirates", jolly_roger, "parties", party),
   round("present", present, "serpent", serpent),
   round("terrain", terrain, "trainer", trainer),
+  round("stressed", worried_face, "desserts", cupcake),
+  round("teardrop", teardrop, "predator", shark),
 ]
 
 fn round(start: Str, before: Drawing, target: Str, after: Drawing) -> Round {

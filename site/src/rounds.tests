@@ -2,10 +2,10 @@ import test_tabs { css, role, wait }
 import ./helpers { in_row, open_paused, swap, tally }
 
 // These were worked out by a separate program.
-const pars = [1, 2, 4, 5, 3, 3, 2, 2, 3, 4]
+const pars = [1, 2, 4, 5, 3, 3, 2, 2, 3, 4, 5, 5]
 
 expect built_in.map(it => it.puzzle.par()) == pars
-expect built_in.map(it => it.puzzle.start.size) == [5, 5, 5, 5, 6, 6, 7, 7, 7, 7]
+expect built_in.map(it => it.puzzle.start.size) == [5, 5, 5, 5, 6, 6, 7, 7, 7, 7, 8, 8]
 
 test "each round leads to the next, and following the hints wins it in par" with test_tabs {
   set_time_limit(120s)
