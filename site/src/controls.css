@@ -12,6 +12,8 @@
 .coming { display: flex; align-items: center; gap: 0.4rem; margin: 0; color: var(--muted-foreground); font-size: 0.85rem; }
 .coming span { width: 4rem; padding: 0.1rem 0; border-radius: 1rem; background: #20372c12; color: var(--ink); font-weight: 700; text-align: center; }
 
+.prize { display: flex; margin-top: -0.2rem; font-size: 1.5rem; }
+
 .tools { display: grid; grid-template-columns: repeat(6, minmax(0, 1fr)); width: min(100%, 33rem); }
 .tool { flex-direction: column; gap: 0.2rem; height: auto; padding: 0.5rem 0; color: var(--ink); font-size: 0.8rem; white-space: nowrap; touch-action: manipulation; }
 .tool :global(svg) { width: 1.3rem; height: 1.3rem; }

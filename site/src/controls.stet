@@ -2,6 +2,8 @@
 import icons { Icon }
 import ./commands { Command }
 import ./play
+import ./scores { most_stars }
+import ./star_row { StarRow }
 import ./wheels { Pair }
 
 pub view Controls() {
@@ -13,12 +15,13 @@ pub view Controls() {
       <button
         class="big"
         class.onward={play.is_over}
-        disabled={@is_spelled and not play.is_over}
+        aria-disabled={@is_spelled and not play.is_over}
         on.click={commands.run(:swap)}
       >
         {big_label()}
       </button>
       if not @is_spelled { <ComingUp/> }
+      if play.is_over { <div class="prize"><StarRow earned={play.stars}/></div> }
     </div>
     <div class="tools">
       <Tool command={:turn_back} disabled={@is_spelled}><Icon name={icons.step_back}/></Tool>
@@ -68,6 +71,10 @@ fn big_label() -> Text {
 
 fn advice() -> Text {
   target = play.game.puzzle.target.utf8_lossy()
+  if play.is_over {
+    return "{target} in {play.game.swaps.size.with_noun("swap", "swaps")}. {verdict()}"
+  }
+
   if play.game.is_spelled() { return "That spells {target}!" }
   if play.hint is some(pair) {
     return "Swap the blue {letters_at(pair, "and")} when they meet."
@@ -78,4 +85,13 @@ fn advice() -> Text {
   }
 
   "Spell {target}. Each press trades the two letters where the wheels touch."
+}
+
+fn verdict() -> Text {
+  if play.stars == most_stars { return "That's par, and it can't be done in fewer!" }
+  if play.game.over_par() == 0 {
+    return "That's par. Do it without a hint for the third star."
+  }
+
+  "That's {play.game.over_par()} over par."
 }

@@ -40,6 +40,8 @@ pub fn Game.is_won(self) -> Bool {
   @is_spelled() and @puzzle.wheels.are_home(@step)
 }
 
+pub fn Game.over_par(self) -> Int { @swaps.size - @puzzle.par() }
+
 // Turns the wheels on by one letter. Once the game is won, they stay at their marks.
 pub fn Game.turn(edit self) {
   claim identical(self, Game { ..old self, step: @step })

@@ -2,20 +2,24 @@
 import ./game { Game }
 import ./motion { Flight, Motion }
 import ./rounds { Round }
+import ./saved
+import ./scores { stars_for }
 import ./wheels { Pair }
 
 // The wheels wait at their marks for long enough to read the word.
 const at_the_marks = Motion { delay: 1.5 }
 
-pub var round = rounds.built_in[0]
+pub var round = rounds.first_to_play(saved.scores)
 pub var game = Game(@round.puzzle)
 pub var motion = at_the_marks
 pub var is_paused = Window.matches_media("(prefers-reduced-motion: reduce)")
 pub var hint: Pair? = none
+var was_hinted = false
 
 // The round is over once the wheels are seen to be home.
 pub live is_over = @game.is_won() and @motion.is_settled()
 live is_driven = not @is_paused and not @game.is_spelled()
+pub live stars = stars_for(@game.over_par(), @was_hinted)
 pub live can_undo = not @game.is_spelled() and not @game.swaps.is_empty()
 
 pub fn swap() {
@@ -23,7 +27,12 @@ pub fn swap() {
   @motion.flight = Flight { pair: @game.meeting() }
   @game.swap()
   @hint = none
-  if @game.is_spelled() { @motion.glide(0) }
+  if @game.is_spelled() {
+    @motion.glide(0)
+
+    // The win is certain now, so it counts even if the player leaves before the wheels are home.
+    saved.record(@game.puzzle, @stars)
+  }
 }
 
 pub fn undo() {
@@ -53,7 +62,9 @@ pub fn toggle_pause() {
 }
 
 pub fn show_hint() {
-  if @hint is none { @hint = @game.best_swap() }
+  if @game.is_spelled() or @hint is not none { return }
+  @hint = @game.best_swap()
+  @was_hinted = true
 }
 
 pub fn begin(chosen: Round) {
@@ -69,6 +80,7 @@ pub fn restart() {
   @game = Game(@round.puzzle)
   @motion = at_the_marks
   @hint = none
+  @was_hinted = false
 }
 
 task animate {

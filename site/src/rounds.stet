@@ -8,6 +8,7 @@ import ./art/seven_letters {
 import ./art/six_letters { lifebuoy, padlock, parrot, raptor }
 import ./drawing { Drawing }
 import ./puzzle { Puzzle }
+import ./scores { Scores }
 
 pub data Round { puzzle: Puzzle, before: Drawing, after: Drawing }
 
@@ -33,3 +34,8 @@ fn round(start: Str, before: Drawing, target: Str, after: Drawing) -> Round {
 pub fn Round.position(self) -> Int? { built_in.find_where(other => other.puzzle == @puzzle) }
 
 pub fn Round.next(self) -> Round? { built_in.get((try @position()) + 1) }
+
+// A visit picks up at the first round that hasn't been won.
+pub fn first_to_play(so_far: Scores) -> Round {
+  built_in.first_where(it => so_far.stars(it.puzzle) == 0) else built_in[0]
+}

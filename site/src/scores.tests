@@ -1,0 +1,46 @@
+import test_tabs { css, wait }
+import ./helpers { in_row, open_paused, status, swap }
+
+with test_tabs
+
+expect [0, 1, 2, 3].map(over => stars_for(over, false)) == [3, 2, 2, 1]
+expect [0, 1, 2, 3].map(over => stars_for(over, true)) == [2, 2, 2, 1]
+
+test "par earns three stars, and the next visit starts at the next round" {
+  tab = open_paused()
+  swap(tab, "LM")
+  tab.press("h")
+  wait(2s)
+  expect status(tab) == "MELON in 1 swap. That's par, and it can't be done in fewer!"
+  expect tab.count(css(".prize .earned")) == 3
+  tab.reload()
+  expect in_row(tab) == "BREAD"
+}
+
+test "a hint costs the third star, until the round is restarted" {
+  tab = open_paused()
+  tab.click("Hint")
+  swap(tab, "LM")
+  wait(2s)
+  expect status(tab) == "MELON in 1 swap. That's par. Do it without a hint for the third star."
+  expect tab.count(css(".prize .earned")) == 2
+  tab.click("Restart")
+  swap(tab, "LM")
+  wait(2s)
+  expect tab.count(css(".prize .earned")) == 3
+}
+
+test "a long way round earns one star" {
+  tab = open_paused()
+  for pair in ["EM", "ME", "LO", "OL", "LM"] { swap(tab, pair) }
+  wait(2s)
+  expect status(tab) == "MELON in 5 swaps. That's 4 over par."
+  expect tab.count(css(".prize .earned")) == 1
+}
+
+test "saved scores that make no sense are ignored" {
+  tab = open_paused()
+  tab.store(:local, "lemon-into-melon.scores", `{"best":{"lemon into melon":99}}`)
+  tab.reload()
+  expect in_row(tab) == "LEMON"
+}
