@@ -6,6 +6,9 @@ h1 { margin: 0; font-size: clamp(1.05rem, 4vw, 2.2rem); line-height: 1.15; }
 h1 b { font-weight: 700; text-transform: capitalize; }
 h1 i { color: #c8403a; font-weight: 400; }
 
+nav { display: flex; flex: none; }
+nav button { color: var(--ink); }
+
 main { display: grid; grid-template-columns: minmax(0, 5fr) minmax(0, 8fr); align-items: center; gap: 2.5rem; }
 
 .object { display: grid; padding: 1.25rem; border-radius: 1.75rem; background: #fffdf6; box-shadow: 0 0 0 1px #20372c14, 0 1rem 2.5rem -1rem #6b520a40; }

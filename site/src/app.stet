@@ -1,7 +1,10 @@
+import icons { Icon }
 import widgets/tooltips
 import ./commands
 import ./controls { Controls }
+import ./gallery { Gallery }
 import ./machine { Machine }
+import ./panels { Panel, PanelFrame }
 import ./picture { Picture }
 import ./play
 import ./puzzle { word }
@@ -16,11 +19,14 @@ view Page() {
           <p>"Round {position + 1} of {rounds.built_in.size}"</p>
         }
         <h1>
-          <b>{word(play.game.puzzle.start)}</b> <i>" into "</i> <b>
-            {word(play.game.puzzle.target)}
-          </b>
+          <b>{word(play.game.puzzle.start)}</b>
+          <i>" into "</i>
+          <b>{word(play.game.puzzle.target)}</b>
         </h1>
       </hgroup>
+      <nav>
+        <Opener panel={:rounds}><Icon name={icons.layout_grid}/></Opener>
+      </nav>
     </header>
     <main>
       <section class="object" aria-label="The word so far">
@@ -33,8 +39,22 @@ view Page() {
         <Controls/>
       </section>
     </main>
+    if panels.current is some(panel) {
+      <PanelFrame panel={panel}>
+        match panel {
+          :rounds => <Gallery/>
+        }
+      </PanelFrame>
+    }
     <tooltips.Tooltips/>
   </div>
+}
+
+view Opener(panel: Panel, children: view()) {
+  <button class="ghost" aria-label={panel.title} on.click={panels.open(panel)}>
+    children()
+    <span class="opener-label">{panel.title}</span>
+  </button>
 }
 
 view Tally() {

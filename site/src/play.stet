@@ -1,6 +1,7 @@
 // The game on the screen, and all that a player can do to it.
 import ./game { Game }
 import ./motion { Flight, Motion }
+import ./panels
 import ./rounds { Round }
 import ./saved
 import ./scores { stars_for }
@@ -18,7 +19,7 @@ var was_hinted = false
 
 // The round is over once the wheels are seen to be home.
 pub live is_over = @game.is_won() and @motion.is_settled()
-live is_driven = not @is_paused and not @game.is_spelled()
+live is_driven = not @is_paused and panels.current is none and not @game.is_spelled()
 pub live stars = stars_for(@game.over_par(), @was_hinted)
 pub live can_undo = not @game.is_spelled() and not @game.swaps.is_empty()
 
@@ -73,7 +74,7 @@ pub fn begin(chosen: Round) {
 }
 
 pub fn next_round() {
-  if @round.next() is some(next) { begin(next) }
+  if @round.next() is some(next) { begin(next) } else { panels.open(:rounds) }
 }
 
 pub fn restart() {

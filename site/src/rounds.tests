@@ -28,7 +28,9 @@ test "each round leads to the next, and following the hints wins it in par" with
     expect tab.is_visible(role(:img, "Picture: {target.lower_ascii()}"))
   }
 
-  expect not tab.is_visible("Next round")
+  tab.click("See all the rounds")
+  expect not tab.is_visible("Next round") and tab.is_visible("You have 24 of 36 stars.")
+  expect tab.texts(css(".round small")) == pars.map(par => "Par {par}")
 }
 
 test "Space goes on to the next round, but only once the wheels are home" with test_tabs {

@@ -1,0 +1,42 @@
+// All the rounds, to choose from. One that has been won shows what its object became.
+import ./morph { Morph }
+import ./panels
+import ./picture { Stage }
+import ./play
+import ./rounds { Round, built_in }
+import ./saved
+import ./scores { most_stars }
+import ./star_row { StarRow }
+
+pub view Gallery() {
+  live earned = built_in.sum(round => Int(saved.scores.stars(round.puzzle)))
+
+  <p class="muted">"You have {@earned} of {built_in.size * most_stars} stars."</p>
+  <ol class="gallery">
+    for i, round in built_in key i { <li><RoundCard round={round}/></li> }
+  </ol>
+}
+
+view RoundCard(round: Round) {
+  live stars = saved.scores.stars(round.puzzle)
+  live drawing = if @stars > 0 { round.after } else { round.before }
+
+  fn choose() {
+    // Choosing the round that's under way goes back to it, and doesn't lose its swaps.
+    if round.puzzle != play.round.puzzle or play.game.is_spelled() { play.begin(round) }
+    panels.close()
+  }
+
+  <button
+    type="button"
+    class="plain round"
+    aria-current={round.puzzle == play.round.puzzle}
+    on.click={choose()}
+  >
+    <svg viewBox="0 0 200 200" aria-hidden="true">
+      <Stage stages={Morph(@drawing, @drawing)} progress={0.0}/>
+    </svg>
+    <strong>{round.puzzle.title()}</strong>
+    <small>"Par {round.puzzle.par()}" <StarRow earned={@stars}/></small>
+  </button>
+}
