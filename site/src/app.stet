@@ -1,9 +1,11 @@
 import icons { Icon }
+import widgets/toasts
 import widgets/tooltips
 import ./commands
 import ./controls { Controls }
 import ./gallery { Gallery }
 import ./machine { Machine }
+import ./maker { Maker }
 import ./panels { Panel, PanelFrame }
 import ./picture { Picture }
 import ./play
@@ -17,6 +19,8 @@ view Page() {
       <hgroup>
         if play.round.position() is some(position) {
           <p>"Round {position + 1} of {rounds.built_in.size}"</p>
+        } else {
+          <p>"A homemade round"</p>
         }
         <h1>
           <b>{word(play.game.puzzle.start)}</b>
@@ -26,6 +30,7 @@ view Page() {
       </hgroup>
       <nav>
         <Opener panel={:rounds}><Icon name={icons.layout_grid}/></Opener>
+        <Opener panel={:maker}><Icon name={icons.pencil}/></Opener>
       </nav>
     </header>
     <main>
@@ -43,9 +48,11 @@ view Page() {
       <PanelFrame panel={panel}>
         match panel {
           :rounds => <Gallery/>
+          :maker => <Maker/>
         }
       </PanelFrame>
     }
+    <toasts.ToastList/>
     <tooltips.Tooltips/>
   </div>
 }

@@ -4,6 +4,7 @@ import widgets/dialog
 
 pub table Panel | title: Str {
   rounds        | "Rounds"
+  maker         | "Your own words"
 }
 
 pub var current: Panel? = none

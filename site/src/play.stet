@@ -1,5 +1,7 @@
 // The game on the screen, and all that a player can do to it.
+import widgets/toasts
 import ./game { Game }
+import ./link { linked_round, show_in_address }
 import ./motion { Flight, Motion }
 import ./panels
 import ./rounds { Round }
@@ -70,6 +72,7 @@ pub fn show_hint() {
 
 pub fn begin(chosen: Round) {
   @round = chosen
+  show_in_address(chosen)
   restart()
 }
 
@@ -82,6 +85,19 @@ pub fn restart() {
   @motion = at_the_marks
   @hint = none
   @was_hinted = false
+}
+
+task follow_link {
+  linked = linked_round() catch refusal {
+    toasts.show(
+      "The words in that link can't be played. {refusal.reason}",
+      kind: :warning,
+      duration: 10s,
+    )
+    return
+  }
+
+  if linked is some(found) { begin(found) }
 }
 
 task animate {

@@ -1,5 +1,6 @@
 // The built-in anagrams. They're searched as the page is built, so a pair with no solution would
 // stop the build.
+import ./art/any_words { chick, egg }
 import ./art/eight_letters { cupcake, shark, teardrop, worried_face }
 import ./art/five_letters { beard, bread, canoe, earth, heart, lemon, melon, ocean }
 import ./art/seven_letters {
@@ -29,6 +30,12 @@ pub const built_in: List<Round> = [
 
 fn round(start: Str, before: Drawing, target: Str, after: Drawing) -> Round {
   Round { puzzle: Puzzle.between(start, target), before, after }
+}
+
+// A round for any two words, which has its own drawings if it happens to be built in.
+pub fn Round.between(start: Str, target: Str) -> Round {
+  made = round(start, egg, target, chick)
+  if made.position() is some(position) { built_in[position] } else { made }
 }
 
 pub fn Round.position(self) -> Int? { built_in.find_where(other => other.puzzle == @puzzle) }

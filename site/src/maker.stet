@@ -1,0 +1,33 @@
+// A form for playing your own pair of words.
+import ./panels
+import ./play
+import ./puzzle { Refusal, fewest_letters }
+import ./rounds { Round }
+import ./wheels { most_letters }
+
+pub view Maker() {
+  var start = ""
+  var target = ""
+  var refusal: Refusal? = none
+
+  fn submit() {
+    round = Round.between(@start, @target) catch why {
+      @refusal = why
+      return
+    }
+
+    play.begin(round)
+    panels.close()
+  }
+
+  <form on.submit={submit()} on.input={@refusal = none}>
+    <p>
+      "Pick two anagrams of {fewest_letters} to {most_letters} letters, such as listen and silent. "
+      "Once they're on the wheels, you can send the page's address to a friend."
+    </p>
+    <label>"Turn this word" <input autofocus autocomplete="off" value={edit @start}/></label>
+    <label>"Into this one" <input autocomplete="off" value={edit @target}/></label>
+    if @refusal is some(refusal) { <p role="alert" class="alert danger">{refusal.reason}</p> }
+    <footer><button class="primary">"Put them on the wheels"</button></footer>
+  </form>
+}
