@@ -4,6 +4,7 @@ import widgets/tooltips
 import ./commands
 import ./controls { Controls }
 import ./gallery { Gallery }
+import ./help { Help }
 import ./machine { Machine }
 import ./maker { Maker }
 import ./panels { Panel, PanelFrame }
@@ -31,6 +32,7 @@ view Page() {
       <nav>
         <Opener panel={:rounds}><Icon name={icons.layout_grid}/></Opener>
         <Opener panel={:maker}><Icon name={icons.pencil}/></Opener>
+        <Opener panel={:help}><Icon name={icons.circle_question_mark}/></Opener>
       </nav>
     </header>
     <main>
@@ -49,6 +51,7 @@ view Page() {
         match panel {
           :rounds => <Gallery/>
           :maker => <Maker/>
+          :help => <Help/>
         }
       </PanelFrame>
     }

@@ -5,6 +5,7 @@ import widgets/dialog
 pub table Panel | title: Str {
   rounds        | "Rounds"
   maker         | "Your own words"
+  help          | "How to play"
 }
 
 pub var current: Panel? = none

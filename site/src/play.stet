@@ -115,7 +115,7 @@ task animate {
 
 fn advance(seconds: F64) {
   @motion.settle(seconds)
-  if @is_driven and @motion.drive(seconds, 1.4) { @game.turn() }
+  if @is_driven and @motion.drive(seconds, saved.preferences.pace.seconds_a_step) { @game.turn() }
   if @game.is_spelled() and @motion.flight is none { spin_home() }
 }
 

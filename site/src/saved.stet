@@ -1,10 +1,15 @@
 // What the browser remembers between visits.
 import storage
+import ./preferences { Pace, Preferences }
 import ./puzzle { Puzzle }
 import ./scores { Scores, Stars }
 
 live scores_slot = storage.slot("lemon-into-melon.scores", Scores {})
+live preferences_slot = storage.slot("lemon-into-melon.preferences", Preferences {})
 
 pub live scores = @scores_slot.value
+pub live preferences = @preferences_slot.value
 
 pub fn record(puzzle: Puzzle, stars: Stars) { @scores_slot.change(it => it.record(puzzle, stars)) }
+
+pub fn set_pace(pace: Pace) { @preferences_slot.change(it => it.pace = pace) }
