@@ -12,6 +12,7 @@ import ./picture { Picture }
 import ./play
 import ./puzzle { word }
 import ./rounds
+import ./saved
 import ./word_row { WordRow }
 
 view Page() {
@@ -33,6 +34,7 @@ view Page() {
         <Opener panel={:rounds}><Icon name={icons.layout_grid}/></Opener>
         <Opener panel={:maker}><Icon name={icons.pencil}/></Opener>
         <Opener panel={:help}><Icon name={icons.circle_question_mark}/></Opener>
+        <SoundSwitch/>
       </nav>
     </header>
     <main>
@@ -64,6 +66,18 @@ view Opener(panel: Panel, children: view()) {
   <button class="ghost" aria-label={panel.title} on.click={panels.open(panel)}>
     children()
     <span class="opener-label">{panel.title}</span>
+  </button>
+}
+
+view SoundSwitch() {
+  live is_on = saved.preferences.has_sound
+
+  <button
+    class="ghost icon"
+    aria-label={if @is_on { "Mute" } else { "Unmute" }}
+    on.click={saved.toggle_sound()}
+  >
+    <Icon name={if @is_on { icons.volume_2 } else { icons.volume_x }}/>
   </button>
 }
 

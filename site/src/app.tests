@@ -44,3 +44,11 @@ test "the lemon wilts after a bad swap, and becomes a melon when the letters are
     and tab.count(yellow) == 0
     and tab.count(red) == 1
 }
+
+test "muting is remembered" {
+  tab = open_tab("/")
+  tab.click("Mute")
+  tab.reload()
+  tab.click("Unmute")
+  expect tab.is_visible("Mute")
+}

@@ -7,6 +7,7 @@ import ./panels
 import ./rounds { Round }
 import ./saved
 import ./scores { stars_for }
+import ./sound
 import ./wheels { Pair }
 
 // The wheels wait at their marks for long enough to read the word.
@@ -28,7 +29,9 @@ pub live can_undo = not @game.is_spelled() and not @game.swaps.is_empty()
 pub fn swap() {
   if @game.is_spelled() { return }
   @motion.flight = Flight { pair: @game.meeting() }
+  right_before = @game.right_count()
   @game.swap()
+  sound.swapped(right_before, @game.right_count())
   @hint = none
   if @game.is_spelled() {
     @motion.glide(0)
@@ -98,6 +101,12 @@ task follow_link {
   }
 
   if linked is some(found) { begin(found) }
+}
+
+task celebrate {
+  run while @is_over
+
+  sound.fanfare()
 }
 
 task animate {

@@ -8,5 +8,5 @@ pub table Pace | label: Str | seconds_a_step: F64 {
 
 Pace is Json
 
-pub data Preferences { pace: Pace = :steady }
+pub data Preferences { pace: Pace = :steady, has_sound: Bool = true }
 Preferences is Json

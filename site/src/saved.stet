@@ -13,3 +13,7 @@ pub live preferences = @preferences_slot.value
 pub fn record(puzzle: Puzzle, stars: Stars) { @scores_slot.change(it => it.record(puzzle, stars)) }
 
 pub fn set_pace(pace: Pace) { @preferences_slot.change(it => it.pace = pace) }
+
+pub fn toggle_sound() {
+  @preferences_slot.change(it => it.has_sound = not it.has_sound)
+}
