@@ -52,3 +52,17 @@ test "muting is remembered" {
   tab.click("Unmute")
   expect tab.is_visible("Mute")
 }
+
+test "the longest words, the wheels and the button all fit the screen" {
+  (width, height) = each((1280, 650), (768, 1024), (390, 800), (320, 600), (800, 380))
+  tab = open_tab("/?turn=teardrop&into=predator")
+  tab.resize(width, height)
+  button = tab.bounding_box(css(".big"))
+  expect not tab.overflows_horizontally(css("html")) and button.y + button.height <= F64(height)
+}
+
+test "random use never breaks the page" {
+  set_time_limit(120s)
+  tab = open_tab("/")
+  tab.run_random_steps(80)
+}

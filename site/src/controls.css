@@ -18,3 +18,10 @@
 .tool { flex-direction: column; gap: 0.2rem; height: auto; padding: 0.5rem 0; color: var(--ink); font-size: 0.8rem; white-space: nowrap; touch-action: manipulation; }
 .tool :global(svg) { width: 1.3rem; height: 1.3rem; }
 .tool[aria-pressed="true"] { background: var(--ink); color: var(--paper); }
+
+@media (max-width: 64rem) {
+  [role="status"] { min-height: 2.6em; font-size: 0.9rem; line-height: 1.3; }
+  .main-row { min-height: 5.7rem; }
+  .big { height: 3.25rem; }
+  .tool { font-size: 0.65rem; }
+}

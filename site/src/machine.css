@@ -1,4 +1,4 @@
-.machine { display: block; width: 100%; max-height: max(13rem, 100dvh - 21rem); }
+.machine { display: block; width: 100%; max-height: var(--machine-height); }
 
 .wheel { --rind: #3f9d56; --pith: #e9f6d3; --flesh: #f4675f; }
 .wheel.lemon { --rind: #f2b90f; --pith: #fffbe3; --flesh: #ffdf55; }

@@ -1,4 +1,4 @@
-.picture { display: block; width: 100%; max-height: max(9rem, 100dvh - 26rem); }
+.picture { display: block; width: 100%; max-height: var(--picture-height); }
 .plate { fill: #e6f1ea; transition: fill 0.6s; }
 .done .plate { fill: #fff0b8; }
 
