@@ -15,6 +15,11 @@ test "paused wheels stay still, turn by hand in both directions, and go on after
   wait(1s)
   expect tab.attribute(css(".lemon .turning"), "transform") == "rotate(180.0)"
   expect tab.attribute(css(".wheel:not(.lemon) .turning"), "transform") == "rotate(-120.0)"
+  in_the_gate = ["194.2", "324.2"].flat_map(
+    x => tab.texts(css(".tile[transform='translate({x} 230.0)'] > text"))
+  )
+  expect in_the_gate == ["L", "O"]
+  expect tab.attribute(css(".bridge"), "d") == "M-121 -28V-42q0 -16 16 -16H49q16 0 16 16V-28"
   expect meeting(tab) == "LO" and tab.count(css(".wheel.home")) == 0
   tab.click("Pause")
   wait(2s)

@@ -34,7 +34,7 @@ pub fn Gears.of(wheels: Wheels) -> Gears {
       letters: wheels.right,
       is_left: false,
     },
-    tile_radius: min(largest_tile, min(left, right) - 10.0),
+    tile_radius: min(min(largest_tile, 0.8 * unit), min(left, right) - 14.0),
   }
 }
 

@@ -12,3 +12,12 @@ test "the letters that a press would swap are drawn nearest to where the wheels 
     expect places[left..].min_by(place => gaps[place]) == sizes.pair_at(step).right
   }
 }
+
+test "the tiles have room between them" {
+  (left, right) = each((1, 2), (2, 3), (1, 5), (3, 4), (3, 5))
+  gears = Gears.of(Wheels { left, right })
+  for place in 1..left + right {
+    gap = gears.socket(place, 0.0).distance(gears.socket(place - 1, 0.0)) - 2.0 * gears.tile_radius
+    expect gap > 25.0
+  }
+}

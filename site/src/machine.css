@@ -13,7 +13,7 @@ line { stroke: var(--pith); stroke-width: 4; }
 .frame-mark { fill: var(--paper); stroke: var(--ink); stroke-width: 2.5; stroke-linejoin: round; transition: fill 0.15s; }
 .home .frame-mark { fill: var(--ink); }
 
-.gate { fill: #ffffff70; stroke: var(--ink); stroke-width: 4; transition: opacity 0.4s; }
+.gate { fill: #ffffff50; stroke: var(--ink); stroke-width: 3.5; transition: opacity 0.4s; }
 .gate.shut { opacity: 0; }
 
 .wanted circle { fill: var(--ink); stroke: #fff; stroke-width: 2; }

@@ -41,8 +41,8 @@ fn tile_center(on: Gears, place: Int, at: F64) -> Point {
 
 // A tag on a tile, with the letter that belongs there.
 view Wanted(letter: u8) {
-  <g class="wanted" transform="translate({origin.around(@layout.tile_radius + 3.0, 0.14).svg()})">
-    <circle r="14"/>
+  <g class="wanted" transform="translate({origin.around(@layout.tile_radius + 5.0, 0.14).svg()})">
+    <circle r="13"/>
     <text dy="0.35em">"{Char(letter)}"</text>
   </g>
 }
@@ -79,7 +79,7 @@ view Wheel(gear: Gear) {
       <path
         class="wheel-mark"
         d="M-8 11H8L0 0Z"
-        transform="translate(0 {-max(@rind - 1.0, 42.0)})"
+        transform="translate(0 {-max(@rind - 1.0, 39.0)})"
       />
     </g>
   </g>
@@ -89,7 +89,7 @@ view Wheel(gear: Gear) {
 view Gate() {
   left = @layout.socket(@layout.left.letters - 1, 0.0)
   right = @layout.socket(@layout.left.letters, 0.0)
-  reach = @layout.tile_radius + 9.0
+  reach = @layout.tile_radius + 6.0
 
   <rect
     class="gate"
