@@ -19,7 +19,7 @@ view Page() {
   <div class="page" on.keydown={commands.press_key(event)}>
     <header>
       <hgroup>
-        if play.round.position() is some(position) {
+        if play.position is some(position) {
           <p>"Round {position + 1} of {rounds.built_in.size}"</p>
         } else {
           <p>"A homemade round"</p>
@@ -39,7 +39,7 @@ view Page() {
     </header>
     <main>
       <section class="object" aria-label="The word so far">
-        <Picture key={play.round.puzzle.title()}/>
+        <Picture key={play.game.puzzle.title()}/>
         <WordRow/>
         <Tally/>
       </section>

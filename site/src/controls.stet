@@ -62,7 +62,7 @@ fn letters_at(pair: Pair, joiner: Str) -> Text {
 
 fn big_label() -> Text {
   if play.is_over {
-    return if play.round.next() is none { "See all the rounds" } else { "Next round" }
+    return if play.following is none { "See all the rounds" } else { "Next round" }
   }
 
   if play.game.is_spelled() { return "Heading home…" }

@@ -9,7 +9,7 @@ import ./scores { most_stars }
 import ./star_row { StarRow }
 
 pub view Gallery() {
-  live earned = built_in.sum(round => Int(saved.scores.stars(round.puzzle)))
+  live earned = built_in.sum(round => Int(saved.scores.stars(round.title)))
 
   <p class="muted">"You have {@earned} of {built_in.size * most_stars} stars."</p>
   <ol class="gallery">
@@ -18,25 +18,21 @@ pub view Gallery() {
 }
 
 view RoundCard(round: Round) {
-  live stars = saved.scores.stars(round.puzzle)
+  live stars = saved.scores.stars(round.title)
+  live is_current = round.title == play.game.puzzle.title()
   live drawing = if @stars > 0 { round.after } else { round.before }
 
   fn choose() {
     // Choosing the round that's under way goes back to it, and doesn't lose its swaps.
-    if round.puzzle != play.round.puzzle or play.game.is_spelled() { play.begin(round) }
+    if not @is_current or play.game.is_spelled() { play.begin(round.puzzle()) }
     panels.close()
   }
 
-  <button
-    type="button"
-    class="plain round"
-    aria-current={round.puzzle == play.round.puzzle}
-    on.click={choose()}
-  >
+  <button type="button" class="plain round" aria-current={@is_current} on.click={choose()}>
     <svg viewBox="0 0 200 200" aria-hidden="true">
       <Stage stages={Morph(@drawing, @drawing)} progress={0.0}/>
     </svg>
-    <strong>{round.puzzle.title()}</strong>
-    <small>"Par {round.puzzle.par()}" <StarRow earned={@stars}/></small>
+    <strong>{round.title}</strong>
+    <small>"Par {round.par}" <StarRow earned={@stars}/></small>
   </button>
 }

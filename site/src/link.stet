@@ -1,16 +1,16 @@
 // A player's own words are kept in the page's address, so that they can be shared.
 import router
-import ./puzzle { word }
-import ./rounds { Round }
+import ./puzzle { Puzzle, word }
+import ./rounds { position_of }
 
 // This fails if the address has words that can't be played.
-pub fn linked_round() -> Round? {
-  Round.between(try router.query("turn"), router.query("into") else "")
+pub fn linked_puzzle() -> Puzzle? {
+  Puzzle.between(try router.query("turn"), router.query("into") else "")
 }
 
-pub fn show_in_address(round: Round) {
-  if round.position() is none {
-    router.replace("?turn={word(round.puzzle.start)}&into={word(round.puzzle.target)}")
+pub fn show_in_address(played: Puzzle) {
+  if position_of(played) is none {
+    router.replace("?turn={word(played.start)}&into={word(played.target)}")
   } else if router.query("turn") is not none {
     router.replace("?")
   }

@@ -1,8 +1,7 @@
 // A form for playing your own pair of words.
 import ./panels
 import ./play
-import ./puzzle { Refusal, fewest_letters }
-import ./rounds { Round }
+import ./puzzle { Puzzle, Refusal, fewest_letters }
 import ./wheels { most_letters }
 
 pub view Maker() {
@@ -11,12 +10,12 @@ pub view Maker() {
   var refusal: Refusal? = none
 
   fn submit() {
-    round = Round.between(@start, @target) catch why {
+    made = Puzzle.between(@start, @target) catch why {
       @refusal = why
       return
     }
 
-    play.begin(round)
+    play.begin(made)
     panels.close()
   }
 

@@ -3,11 +3,13 @@ import ./geometry { mix }
 import ./morph { Morph }
 import ./play
 import ./puzzle { word }
+import ./rounds { drawings_at }
 
 const morph_ms = 900.0
 
 pub view Picture() {
-  live stages = Morph(play.round.before, play.round.after)
+  live ends = drawings_at(play.position)
+  live stages = Morph(@ends.0, @ends.1)
   live progress = play.game.progress()
   var shown = @progress
 

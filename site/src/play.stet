@@ -1,10 +1,11 @@
 // The game on the screen, and all that a player can do to it.
 import widgets/toasts
 import ./game { Game }
-import ./link { linked_round, show_in_address }
+import ./link { linked_puzzle, show_in_address }
 import ./motion { Flight, Motion }
 import ./panels
-import ./rounds { Round }
+import ./puzzle { Puzzle }
+import ./rounds
 import ./saved
 import ./scores { stars_for }
 import ./sound
@@ -13,12 +14,14 @@ import ./wheels { Pair }
 // The wheels wait at their marks for long enough to read the word.
 const at_the_marks = Motion { delay: 1.5 }
 
-pub var round = rounds.first_to_play(saved.scores)
-pub var game = Game(@round.puzzle)
+pub var game = Game(rounds.first_to_play(saved.scores).puzzle())
 pub var motion = at_the_marks
 pub var is_paused = Window.matches_media("(prefers-reduced-motion: reduce)")
 pub var hint: Pair? = none
 var was_hinted = false
+
+pub live position = rounds.position_of(@game.puzzle)
+pub live following = if @position is some(i) { rounds.built_in.get(i + 1) } else { none }
 
 // The round is over once the wheels are seen to be home.
 pub live is_over = @game.is_won() and @motion.is_settled()
@@ -37,7 +40,7 @@ pub fn swap() {
     @motion.glide(0)
 
     // The win is certain now, so it counts even if the player leaves before the wheels are home.
-    saved.record(@game.puzzle, @stars)
+    saved.record(@game.puzzle.title(), @stars)
   }
 }
 
@@ -73,25 +76,22 @@ pub fn show_hint() {
   @was_hinted = true
 }
 
-pub fn begin(chosen: Round) {
-  @round = chosen
+pub fn begin(chosen: Puzzle) {
   show_in_address(chosen)
-  restart()
-}
-
-pub fn next_round() {
-  if @round.next() is some(next) { begin(next) } else { panels.open(:rounds) }
-}
-
-pub fn restart() {
-  @game = Game(@round.puzzle)
+  @game = Game(chosen)
   @motion = at_the_marks
   @hint = none
   @was_hinted = false
 }
 
+pub fn restart() { begin(copy @game.puzzle) }
+
+pub fn next_round() {
+  if @following is some(round) { begin(round.puzzle()) } else { panels.open(:rounds) }
+}
+
 task follow_link {
-  linked = linked_round() catch refusal {
+  linked = linked_puzzle() catch refusal {
     toasts.show(
       "The words in that link can't be played. {refusal.reason}",
       kind: :warning,

@@ -11,7 +11,8 @@ import ./drawing { Drawing }
 import ./puzzle { Puzzle }
 import ./scores { Scores }
 
-pub data Round { puzzle: Puzzle, before: Drawing, after: Drawing }
+// This holds words and not a Puzzle, since the prover can't show a Puzzle's claims of a constant.
+pub data Round { start: Text, target: Text, title: Text, par: Int, before: Drawing, after: Drawing }
 
 pub const built_in: List<Round> = [
   round("lemon", lemon, "melon", melon),
@@ -29,20 +30,22 @@ pub const built_in: List<Round> = [
 ]
 
 fn round(start: Str, before: Drawing, target: Str, after: Drawing) -> Round {
-  Round { puzzle: Puzzle.between(start, target), before, after }
+  solved = Puzzle.between(start, target)
+  Round { start, target, title: solved.title(), par: solved.par(), before, after }
 }
 
-// A round for any two words, which has its own drawings if it happens to be built in.
-pub fn Round.between(start: Str, target: Str) -> Round {
-  made = round(start, egg, target, chick)
-  if made.position() is some(position) { built_in[position] } else { made }
+pub fn Round.puzzle(self) -> Puzzle {
+  Puzzle.between(@start, @target) catch _ { panic("these words were solved in the build") }
 }
 
-pub fn Round.position(self) -> Int? { built_in.find_where(other => other.puzzle == @puzzle) }
+// This is none for a player's own words.
+pub fn position_of(played: Puzzle) -> Int? { built_in.find_where(it => it.title == played.title()) }
 
-pub fn Round.next(self) -> Round? { built_in.get((try @position()) + 1) }
+pub fn drawings_at(position: Int?) -> (Drawing, Drawing) {
+  if position is some(i) { (built_in[i].before, built_in[i].after) } else { (egg, chick) }
+}
 
 // A visit picks up at the first round that hasn't been won.
 pub fn first_to_play(so_far: Scores) -> Round {
-  built_in.first_where(it => so_far.stars(it.puzzle) == 0) else built_in[0]
+  built_in.first_where(it => so_far.stars(it.title) == 0) else built_in[0]
 }

@@ -4,16 +4,15 @@ import ./helpers { in_row, open_paused, swap, tally }
 // These were worked out by a separate program.
 const pars = [1, 2, 4, 5, 3, 3, 2, 2, 3, 4, 5, 5]
 
-expect built_in.map(it => it.puzzle.par()) == pars
-expect built_in.map(it => it.puzzle.start.size) == [5, 5, 5, 5, 6, 6, 7, 7, 7, 7, 8, 8]
+expect built_in.map(it => it.par) == pars
+expect built_in.map(it => it.start.size) == [5, 5, 5, 5, 6, 6, 7, 7, 7, 7, 8, 8]
 
 test "each round leads to the next, and following the hints wins it in par" with test_tabs {
   set_time_limit(120s)
   tab = open_paused()
   tab.set_frame_rate(10)
   for i, par in pars {
-    Round { puzzle, .. } = built_in[i]
-    (start, target) = (puzzle.start.utf8_lossy(), puzzle.target.utf8_lossy())
+    (start, target) = (built_in[i].start.upper_ascii(), built_in[i].target.upper_ascii())
     if i > 0 { tab.click("Next round") }
     expect tab.is_visible("Round {i + 1} of {pars.size}") and in_row(tab) == start
     expect tab.is_visible(role(:img, "Picture: {start.lower_ascii()}"))

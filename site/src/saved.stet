@@ -1,7 +1,6 @@
 // What the browser remembers between visits.
 import storage
 import ./preferences { Pace, Preferences }
-import ./puzzle { Puzzle }
 import ./scores { Scores, Stars }
 
 live scores_slot = storage.slot("lemon-into-melon.scores", Scores {})
@@ -10,7 +9,7 @@ live preferences_slot = storage.slot("lemon-into-melon.preferences", Preferences
 pub live scores = @scores_slot.value
 pub live preferences = @preferences_slot.value
 
-pub fn record(puzzle: Puzzle, stars: Stars) { @scores_slot.change(it => it.record(puzzle, stars)) }
+pub fn record(title: Str, stars: Stars) { @scores_slot.change(it => it.record(title, stars)) }
 
 pub fn set_pace(pace: Pace) { @preferences_slot.change(it => it.pace = pace) }
 

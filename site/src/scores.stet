@@ -1,6 +1,5 @@
 // The stars that a win earns, and the best for each pair of words.
 import json { Json }
-import ./puzzle { Puzzle }
 
 pub const most_stars = 3
 
@@ -16,13 +15,13 @@ pub table stars_for(over_par: Int, was_hinted: Bool) -> Stars {
 pub data Scores { best: Map<Text, Stars> = Map() }
 Scores is Json
 
-pub fn Scores.stars(self, puzzle: Puzzle) -> Stars { @best.get(puzzle.title()) else 0 }
+pub fn Scores.stars(self, title: Str) -> Stars { @best.get(title) else 0 }
 
-pub fn Scores.record(edit self, puzzle: Puzzle, stars: Stars) {
-  claim @stars(puzzle) == max(stars, old @stars(puzzle))
+pub fn Scores.record(edit self, title: Str, stars: Stars) {
+  claim @stars(title) == max(stars, old @stars(title))
 
   // Playing again never costs a star, in this round or in any other.
-  claim every title, earned in old @best { (@best.get(title) else 0) >= earned }
+  claim every other, earned in old @best { (@best.get(other) else 0) >= earned }
 
-  @best[puzzle.title()] = max(stars, @stars(puzzle))
+  @best[title] = max(stars, @stars(title))
 }
