@@ -60,7 +60,6 @@ proof fn any_step_is_seen(wheels: Wheels, letters: Letters, seen: Set<Letters>, 
   claim seen.has(wheels.swapped(letters, step))
 
   laps_repeat(wheels, step)
-  prove wheels.swapped(letters, step) == wheels.swapped(letters, step % wheels.lap())
 }
 
 // Whether a route to these letters is one in the frontier, with one more swap on its end.
