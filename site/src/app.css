@@ -1,7 +1,24 @@
-.page { --picture-height: max(9rem, 100dvh - 25rem); --machine-height: max(13rem, 100dvh - 20rem); display: grid; grid-template-rows: auto 1fr; max-width: 78rem; min-height: 100dvh; margin: auto; padding: 1rem 2rem; }
+.page {
+  --picture-height: max(9rem, 100dvh - 25rem);
+  --machine-height: max(13rem, 100dvh - 20rem);
+  display: grid;
+  grid-template-rows: auto 1fr;
+  max-width: 78rem;
+  min-height: 100dvh;
+  margin: auto;
+  padding: 1rem 2rem;
+}
 
 header { display: flex; align-items: center; justify-content: space-between; gap: 0.5rem; }
-hgroup p { margin: 0; color: var(--muted-foreground); font-size: 0.75rem; letter-spacing: 0.08em; text-transform: uppercase; }
+
+hgroup p {
+  margin: 0;
+  color: var(--muted-foreground);
+  font-size: 0.75rem;
+  letter-spacing: 0.08em;
+  text-transform: uppercase;
+}
+
 h1 { margin: 0; font-size: clamp(1.05rem, 4vw, 2.2rem); line-height: 1.15; }
 h1 b { font-weight: 700; text-transform: capitalize; }
 h1 i { color: #c8403a; font-weight: 400; }
@@ -9,14 +26,40 @@ h1 i { color: #c8403a; font-weight: 400; }
 nav { display: flex; flex: none; }
 nav button { color: var(--ink); }
 
-main { display: grid; grid-template-columns: minmax(0, 5fr) minmax(0, 8fr); align-items: center; gap: 2.5rem; }
+main {
+  display: grid;
+  grid-template-columns: minmax(0, 5fr) minmax(0, 8fr);
+  align-items: center;
+  gap: 2.5rem;
+}
 
-.object { display: grid; padding: 1.25rem; border-radius: 1.75rem; background: #fffdf6; box-shadow: 0 0 0 1px #20372c14, 0 1rem 2.5rem -1rem #6b520a40; }
+.object {
+  display: grid;
+  padding: 1.25rem;
+  border-radius: 1.75rem;
+  background: #fffdf6;
+  box-shadow: 0 0 0 1px #20372c14, 0 1rem 2.5rem -1rem #6b520a40;
+}
+
 .works { display: grid; justify-items: center; gap: 0.6rem; }
 
-.tally { display: flex; margin: 0.75rem 0 0; padding-top: 0.9rem; border-top: 1px dashed #20372c40; text-align: center; }
+.tally {
+  display: flex;
+  margin: 0.75rem 0 0;
+  padding-top: 0.9rem;
+  border-top: 1px dashed #20372c40;
+  text-align: center;
+}
+
 .tally div { flex: 1; }
-.tally dt { color: var(--muted-foreground); font-size: 0.75rem; letter-spacing: 0.08em; text-transform: uppercase; }
+
+.tally dt {
+  color: var(--muted-foreground);
+  font-size: 0.75rem;
+  letter-spacing: 0.08em;
+  text-transform: uppercase;
+}
+
 .tally dd { margin: 0; font: 700 1.6rem var(--font-heading); font-variant-numeric: lining-nums; }
 
 @media (max-width: 64rem) {
@@ -26,19 +69,54 @@ main { display: grid; grid-template-columns: minmax(0, 5fr) minmax(0, 8fr); alig
 
 /* On an upright screen, the tally moves beside the picture so that the whole game fits. */
 @media (max-width: 56rem) and (orientation: portrait), (max-width: 34rem) {
-  .page { --picture-height: max(6.5rem, 19dvh); --word-height: 12.5dvh; --machine-height: max(10rem, 68.5dvh - 19rem); padding: 0.5rem 0.75rem; }
+  .page {
+    --picture-height: max(6.5rem, 19dvh);
+    --word-height: 12.5dvh;
+    --machine-height: max(10rem, 68.5dvh - 19rem);
+    padding: 0.5rem 0.75rem;
+  }
+
   main { grid-template-columns: minmax(0, 1fr); align-content: space-evenly; gap: 0.25rem; }
-  .object { grid-template-columns: 3fr 2fr; align-items: center; padding: 0.25rem 0.75rem 0.5rem; border-radius: 1.25rem; }
+
+  .object {
+    grid-template-columns: 3fr 2fr;
+    align-items: center;
+    padding: 0.25rem 0.75rem 0.5rem;
+    border-radius: 1.25rem;
+  }
+
   .object :global(.word) { grid-area: 2 / 1 / 3 / 3; }
   .works { gap: 0.25rem; }
-  .tally { display: grid; gap: 0.4rem; max-width: 10rem; margin: 0; padding: 0 0.5rem 0 0; border: 0; }
-  .tally div { display: flex; align-items: baseline; justify-content: space-between; gap: 0.5rem; white-space: nowrap; }
+
+  .tally {
+    display: grid;
+    gap: 0.4rem;
+    max-width: 10rem;
+    margin: 0;
+    padding: 0 0.5rem 0 0;
+    border: 0;
+  }
+
+  .tally div {
+    display: flex;
+    align-items: baseline;
+    justify-content: space-between;
+    gap: 0.5rem;
+    white-space: nowrap;
+  }
+
   .tally dd { font-size: 1.3rem; }
 }
 
 /* On a phone that's on its side, the wheels and their button have to stay in view together. */
 @media (max-height: 32rem) and (orientation: landscape) {
-  .page { --picture-height: 34dvh; --word-height: 24dvh; --machine-height: 48dvh; padding-block: 0.25rem; }
+  .page {
+    --picture-height: 34dvh;
+    --word-height: 24dvh;
+    --machine-height: 48dvh;
+    padding-block: 0.25rem;
+  }
+
   h1 { font-size: 1.2rem; }
   main { align-items: start; }
   .object { padding: 0.5rem; }

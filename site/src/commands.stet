@@ -32,6 +32,7 @@ pub fn run(command: Command) {
 pub fn press_key(event: KeyEvent) {
   command = @listener.press(event, all_shortcuts) else return
 
-  // Holding an arrow keeps the wheels turning, but holding Space mustn't run up swaps.
-  if not event.repeat or command is :turn_ahead | :turn_back { run(command) }
+  // A held arrow turns the wheels as fast as they can follow. A held Space mustn't run up swaps.
+  may_repeat = command is :turn_ahead | :turn_back and not play.motion.is_catching_up()
+  if may_repeat or not event.repeat { run(command) }
 }

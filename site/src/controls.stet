@@ -16,7 +16,7 @@ pub view Controls() {
         class="big"
         class.onward={play.is_over}
         aria-disabled={@is_spelled and not play.is_over}
-        on.click={commands.run(:swap)}
+        on.click={click_big(event)}
       >
         {big_label()}
       </button>
@@ -32,6 +32,12 @@ pub view Controls() {
       <Tool command={:hint} disabled={@is_spelled}><Icon name={icons.lightbulb}/></Tool>
     </div>
   </div>
+}
+
+fn click_big(event: PointerEvent) {
+  // A double click on "Next round" mustn't make that round's first swap.
+  if event.click_count > 1 and play.game.swaps.is_empty() { return }
+  commands.run(:swap)
 }
 
 view ComingUp() {

@@ -75,3 +75,19 @@ test "the wheels start paused for someone who asks for less motion" {
   wait(5s)
   expect meeting(tab) == "EM"
 }
+
+test "holding Space swaps once" {
+  tab = open_paused()
+  tab.key_down("space")
+  for _ in 0..3 { tab.key_repeat("space") }
+  tab.key_up("space")
+  expect tally(tab) == "1 1 2/5"
+}
+
+test "a double click on Next round doesn't make a swap" {
+  tab = open_paused()
+  swap(tab, "LM")
+  wait(2s)
+  tab.double_click("Next round")
+  expect in_row(tab) == "BREAD"
+}

@@ -10,7 +10,15 @@
 line { stroke: var(--pith); stroke-width: 4; }
 
 .wheel-mark { fill: var(--ink); }
-.frame-mark { fill: var(--paper); stroke: var(--ink); stroke-width: 2.5; stroke-linejoin: round; transition: fill 0.15s; }
+
+.frame-mark {
+  fill: var(--paper);
+  stroke: var(--ink);
+  stroke-width: 2.5;
+  stroke-linejoin: round;
+  transition: fill 0.15s;
+}
+
 .home .frame-mark { fill: var(--ink); }
 
 .gate { fill: #ffffff50; stroke: var(--ink); stroke-width: 3.5; transition: opacity 0.4s; }

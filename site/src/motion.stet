@@ -29,6 +29,7 @@ fn linger(phase: F64) -> F64 { phase - (phase * tau).sin() / tau }
 
 // Runs the motor for less than a step, and returns true if it's time for the game's next one.
 pub fn Motion.drive(edit self, seconds: F64, seconds_a_step: F64) -> Bool {
+  if @is_catching_up() { return false }
   waited = min(@delay, seconds)
   @delay -= waited
   @phase += (seconds - waited) / seconds_a_step
@@ -51,6 +52,15 @@ pub fn Motion.settle(edit self, seconds: F64) {
   flight = @flight else return
   amount = flight.amount + seconds / flight_seconds
   @flight = if amount < 1.0 { Flight { ..flight, amount } } else { none }
+}
+
+// Whether the wheels are drawn nearer to some other step than to the game's.
+pub fn Motion.is_catching_up(self) -> Bool { @slack.abs() > 0.5 }
+
+// A quick press can come before the wheels have caught up, so this brings its pair together.
+pub fn Motion.trade(edit self, pair: Pair) {
+  if @is_catching_up() { @slack = 0.0 }
+  @flight = Flight { pair }
 }
 
 pub fn Motion.is_settled(self) -> Bool { @slack == 0.0 and @flight is none }

@@ -16,3 +16,11 @@ test "after a jump, the wheels glide from where they were and come to rest exact
   for _ in 0..150 { motion.settle(0.016) }
   expect motion.is_settled() and motion.offset() == 0.0
 }
+
+test "the motor waits for a long rewind, and a press cuts that short" {
+  var motion = Motion {}
+  motion.glide(-14)
+  for _ in 0..50 { expect not motion.drive(0.1, 0.8) }
+  motion.trade(Pair { left: 0, right: 3 })
+  expect motion.offset() == 0.0
+}

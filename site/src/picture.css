@@ -2,7 +2,15 @@
 .plate { fill: #e6f1ea; transition: fill 0.6s; }
 .done .plate { fill: #fff0b8; }
 
-.rays { opacity: 0; scale: 0.8; stroke: #f2b90f; stroke-width: 4; stroke-linecap: round; transform-origin: 100px 100px; }
+.rays {
+  opacity: 0;
+  scale: 0.8;
+  stroke: #f2b90f;
+  stroke-width: 4;
+  stroke-linecap: round;
+  transform-origin: 100px 100px;
+}
+
 .rays line:nth-child(even) { stroke: #f4675f; }
 .done .rays { opacity: 1; scale: 1; }
 

@@ -31,7 +31,7 @@ pub live can_undo = not @game.is_spelled() and not @game.swaps.is_empty()
 
 pub fn swap() {
   if @game.is_spelled() { return }
-  @motion.flight = Flight { pair: @game.meeting() }
+  @motion.trade(@game.meeting())
   right_before = @game.right_count()
   @game.swap()
   sound.swapped(right_before, @game.right_count())

@@ -1,4 +1,9 @@
-.word { display: block; width: 100%; max-height: var(--word-height, none); aspect-ratio: 400 / 146; }
+.word {
+  display: block;
+  width: 100%;
+  max-height: var(--word-height, none);
+  aspect-ratio: 400 / 146;
+}
 
 .lemon { fill: #ffdf55; }
 .melon { fill: #f4867e; }
