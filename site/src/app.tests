@@ -66,3 +66,19 @@ test "random use never breaks the page" {
   tab = open_tab("/")
   tab.run_random_steps(80)
 }
+
+test "between two meetings, the wheels are drawn on their way to the next" {
+  tab = open_tab("/")
+  wait(2.1s)
+  transform = tab.attribute(css(".lemon .turning"), "transform") else ""
+  degrees = transform.replace("rotate(", "").replace(")", "").to_float() else panic("no angle")
+  expect meeting(tab) == "EM" and 5.0 < degrees < 90.0
+}
+
+test "each letter of the target stands under its tile" {
+  tab = open_tab("/")
+  for (x, above, below) in [(-121, "L", "M"), (-65, "E", "E"), (9, "M", "L"), (121, "N", "N")] {
+    expect tab.texts(css(".word [transform='translate({x}.0 0.0)']")) == [above]
+    expect tab.texts(css(".goal[x='{x}']")) == [below]
+  }
+}

@@ -7,6 +7,11 @@ const pars = [1, 2, 4, 5, 3, 3, 2, 2, 3, 4, 5, 5]
 expect built_in.map(it => it.par) == pars
 expect built_in.map(it => it.start.size) == [5, 5, 5, 5, 6, 6, 7, 7, 7, 7, 8, 8]
 
+fn top_color(parts: Drawing) -> Text {
+  color = parts[parts.size - 1].color
+  "rgb({color / 65536} {color / 256 % 256} {color % 256})"
+}
+
 test "each round leads to the next, and following the hints wins it in par" with test_tabs {
   set_time_limit(120s)
   tab = open_paused()
@@ -25,6 +30,7 @@ test "each round leads to the next, and following the hints wins it in par" with
     wait(3s)
     expect in_row(tab) == target and tally(tab) == "{par} {par} {target.size}/{target.size}"
     expect tab.is_visible(role(:img, "Picture: {target.lower_ascii()}"))
+    expect tab.attribute(css(".picture path:last-child"), "fill") == top_color(built_in[i].after)
   }
 
   tab.click("See all the rounds")
@@ -35,6 +41,7 @@ test "each round leads to the next, and following the hints wins it in par" with
 test "Space goes on to the next round, but only once the wheels are home" with test_tabs {
   tab = open_paused()
   swap(tab, "LM")
+  wait(500ms)
   tab.press("space")
   expect in_row(tab) == "MELON" and tab.is_disabled("Heading home…")
   wait(2s)
