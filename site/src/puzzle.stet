@@ -19,7 +19,11 @@ pub type Puzzle {
     if followed(@wheels, @start, route) == @target { route.size >= @solution.size }
   }
 
-pub fn Puzzle.par(self) -> Size { @solution.size }
+pub fn Puzzle.par(self) -> Size {
+  claim result == @solution.size
+
+  @solution.size
+}
 
 pub table Refusal | reason: Str {
   not_letters     | "Use just the letters A to Z."
