@@ -1,7 +1,7 @@
 // One attempt at a puzzle.
 import ./puzzle { Puzzle }
 import ./search { Route, followed, shortest_route }
-import ./wheels { Letters, Pair }
+import ./wheels { Letters, Pair, Wheels }
 
 pub type Game {
   pub readonly puzzle: Puzzle,
@@ -16,7 +16,11 @@ pub type Game {
   claim @letters.size == @puzzle.start.size and is_permutation(@letters, @puzzle.start)
   claim @letters == followed(@puzzle.wheels, @puzzle.start, @swaps)
 
-pub fn Game.new(puzzle: Puzzle) -> Game { Game { puzzle, letters: puzzle.start } }
+pub fn Game.new(puzzle: Puzzle) -> Game {
+  claim identical(result.puzzle, puzzle) and result.step == 0 and result.swaps.is_empty()
+
+  Game { puzzle, letters: puzzle.start }
+}
 
 pub fn Game.meeting(self) -> Pair { @puzzle.wheels.pair_at(@step) }
 
@@ -26,7 +30,11 @@ pub fn Game.right_count(self) -> Int {
   List.filled_by(@letters.size, place => place).count(place => @is_right(place))
 }
 
-pub fn Game.is_spelled(self) -> Bool { @letters == @puzzle.target }
+pub fn Game.is_spelled(self) -> Bool {
+  claim result == every place, letter in @puzzle.target { @letters[place] == letter }
+
+  @letters == @puzzle.target
+}
 
 pub fn Game.is_won(self) -> Bool {
   claim result
@@ -42,17 +50,24 @@ pub fn Game.is_won(self) -> Bool {
 
 pub fn Game.over_par(self) -> Int { @swaps.size - @puzzle.par() }
 
+// Whether one step comes straight after another, going round the lap.
+spec fn is_next(on: Wheels, earlier: Int, later: Int) -> Bool {
+  later == if earlier + 1 == on.lap() { 0 } else { earlier + 1 }
+}
+
 // Turns the wheels on by one letter. Once the game is won, they stay at their marks.
 pub fn Game.turn(edit self) {
   claim identical(self, Game { ..old self, step: @step })
-  claim if old @is_won() { @is_won() }
+  claim if old @is_won() { identical(self, old self) and @is_won() }
+  claim if not old @is_won() { is_next(@puzzle.wheels, old @step, @step) }
 
   if not @is_won() { @step = (@step + 1) % @puzzle.wheels.lap() }
 }
 
 pub fn Game.turn_back(edit self) {
   claim identical(self, Game { ..old self, step: @step })
-  claim if old @is_won() { @is_won() }
+  claim if old @is_won() { identical(self, old self) and @is_won() }
+  claim if not old @is_won() { is_next(@puzzle.wheels, @step, old @step) }
 
   if not @is_won() { @step = (@step - 1).floor_mod(@puzzle.wheels.lap()) }
 }
@@ -65,6 +80,13 @@ pub fn Game.swap(edit self) {
     @swaps == old @swaps + [old @step]
   }
 
+  // The wheels stay where they are.
+  claim identical(self, Game { ..old self, letters: @letters, swaps: @swaps })
+
+  // The letters that are traded are those that the player was told are meeting.
+  spec pair = old @meeting()
+  claim if not old @is_spelled() { @letters == (old @letters).swapped(pair.left, pair.right) }
+
   if @is_spelled() { return }
   @letters = @puzzle.wheels.swapped(@letters, @step)
   @swaps.push(@step)
@@ -72,7 +94,13 @@ pub fn Game.swap(edit self) {
 
 // Winds the wheels back to the last swap, and takes it back.
 pub fn Game.undo(edit self) {
-  claim if old @is_spelled() { identical(self, old self) }
+  claim identical(@puzzle, old @puzzle)
+  claim if old @is_spelled() or old @swaps.is_empty() {
+    identical(self, old self)
+  } else {
+    // Just the last swap goes, and the wheels are back where it was made.
+    @swaps + [@step] == old @swaps
+  }
 
   if @is_spelled() { return }
   @step = @swaps.pop() else return

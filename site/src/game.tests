@@ -36,6 +36,27 @@ test "undo goes back to the last swap, even from a later lap" {
   expect game.progress() == 0.0
 }
 
+test "undo takes back only the last of several swaps" {
+  var game = lemon()
+  game.swap()
+  game.turn_by(2)
+  before = copy game
+  game.swap()
+  expect game.step == 2 and game.letters == "LNEOM".bytes
+  game.turn()
+  game.undo()
+  expect game == before
+}
+
+test "the wheels of a won game don't turn either way" {
+  var game = Game(Puzzle.between("cat", "act"))
+  game.swap()
+  game.turn()
+  expect game.step == 0
+  game.turn_back()
+  expect game.step == 0
+}
+
 type Move = turn | turn_back | swap | undo
 
 test "from any muddle, following the hints spells the target" (moves: List<Move>) {
