@@ -1,7 +1,7 @@
 // One attempt at a puzzle.
 import ./puzzle { Puzzle }
 import ./search { Route, followed, shortest_route }
-import ./wheels { Letters, Pair, Wheels }
+import ./wheels { Letters, Pair, Wheels, home_once_a_lap }
 
 pub type Game {
   pub readonly puzzle: Puzzle,
@@ -42,9 +42,13 @@ pub fn Game.is_won(self) -> Bool {
       and @step % @puzzle.wheels.left == 0
       and @step % @puzzle.wheels.right == 0)
 
+  // That happens only once in a lap.
+  claim result == (@is_spelled() and @step == 0)
+
   // Nobody can beat par.
   claim if result { @swaps.size >= @puzzle.par() }
 
+  proof home_once_a_lap(@puzzle.wheels, @step)
   @is_spelled() and @puzzle.wheels.are_home(@step)
 }
 
@@ -70,6 +74,35 @@ pub fn Game.turn_back(edit self) {
   claim if not old @is_won() { is_next(@puzzle.wheels, @step, old @step) }
 
   if not @is_won() { @step = (@step - 1).floor_mod(@puzzle.wheels.lap()) }
+}
+
+spec fn Game.steps_from_home(self) -> Int {
+  if @step == 0 { 0 } else { @puzzle.wheels.lap() - @step }
+}
+
+// Turns a spelled word through the rest of its lap, and returns how many steps that took.
+pub fn Game.spin_home(edit self) -> Size {
+  claim terminates
+  claim never panics
+  claim identical(self, Game { ..old self, step: @step })
+  claim if old @is_spelled() {
+    @is_won() and result == old @steps_from_home()
+  } else {
+    @step == old @step and result == 0
+  }
+
+  if not @is_spelled() { return 0 }
+  var steps = 0
+  while not @is_won() {
+    decreases @steps_from_home()
+    invariant identical(self, Game { ..old self, step: @step })
+    invariant steps >= 0 and steps + @steps_from_home() == old @steps_from_home()
+
+    @turn()
+    steps += 1
+  }
+
+  steps
 }
 
 pub fn Game.swap(edit self) {

@@ -17,6 +17,15 @@ test "a spelled word wins only when both wheels are back at their marks" {
   expect game.is_won() and game.swaps == [3] and game.progress() == 1.0
 }
 
+test "a spelled word spins home by the rest of its lap, and no farther" {
+  var game = Game(Puzzle.between("lemon", "oemln"))
+  game.turn()
+  game.swap()
+  expect game.spin_home() == 5
+  expect game.is_won()
+  expect game.spin_home() == 0
+}
+
 test "a last swap at the marks wins at once" {
   var game = Game(Puzzle.between("cat", "act"))
   game.swap()

@@ -125,13 +125,9 @@ task animate {
 fn advance(seconds: F64) {
   @motion.settle(seconds)
   if @is_driven and @motion.drive(seconds, saved.preferences.pace.seconds_a_step) { @game.turn() }
-  if @game.is_spelled() and @motion.flight is none { spin_home() }
-}
 
-// There's nothing left to decide, so the rest of the lap goes by quickly.
-fn spin_home() {
-  while not @game.is_won() {
-    @game.turn()
-    @motion.glide(1)
+  // There's nothing left to decide, so the rest of the lap goes by quickly.
+  if @game.is_spelled() and @motion.flight is none and not @game.is_won() {
+    @motion.glide(@game.spin_home())
   }
 }

@@ -60,3 +60,8 @@ pub fn Wheels.swapped(self, letters: Letters, step: Size) -> Letters {
 pub proof fn laps_repeat(wheels: Wheels, step: Size) {
   claim wheels.pair_at(step % wheels.lap()) == wheels.pair_at(step)
 }
+
+pub proof fn home_once_a_lap(wheels: Wheels, step: Size) {
+  require step < wheels.lap()
+  claim wheels.are_home(step) == (step == 0)
+}
