@@ -1,7 +1,8 @@
 // Finds the fewest swaps from one arrangement of letters to another, breadth first.
-import ./wheels { Letters, Wheels, laps_repeat }
+import ./wheels { Letters, Wheels, laps_repeat, most_letters }
 
 part proofs/search
+part proofs/search_ends
 
 // The steps at which the button is pressed, in order. They may be any number of laps apart.
 pub type Route = List<Size>
@@ -20,6 +21,8 @@ pub spec fn followed(wheels: Wheels, start: Letters, route: [Size]) -> Letters {
 
 pub fn shortest_route(wheels: Wheels, start: Letters, target: Letters) -> Route? {
   require start.size == wheels.size()
+  claim terminates
+  claim never panics
   claim if result is some(route) { followed(wheels, start, route) == target }
 
   // No route is shorter, and the result is none only if there's no route at all.
@@ -33,6 +36,9 @@ pub fn shortest_route(wheels: Wheels, start: Letters, target: Letters) -> Route?
   seen.add(start)
   frontier[start] = []
   while not frontier.is_empty() {
+    decreases most_arrangements - depth
+    invariant are_arrangements(start, seen)
+    invariant depth + frontier.size <= seen.size <= most_arrangements
     invariant routes_are_right(wheels, start, frontier, depth)
     invariant every letters in seen { frontier.has(letters) or is_explored(wheels, letters, seen) }
     invariant depth >= 0 and covers(wheels, start, seen, depth)
@@ -43,7 +49,8 @@ pub fn shortest_route(wheels: Wheels, start: Letters, target: Letters) -> Route?
 
     if frontier.get(target) is some(route) { return route }
     spec before = seen
-    next = one_swap_on(wheels, frontier, edit seen)
+    next = one_swap_on(wheels, frontier, edit seen, proof_only(start))
+    proof few_arrangements(start, seen)
     proof routes_stay_right(wheels, start, frontier, next, depth)
     proof covers_one_more(wheels, start, before, seen, depth)
     frontier = next
@@ -58,8 +65,22 @@ pub fn shortest_route(wheels: Wheels, start: Letters, target: Letters) -> Route?
 }
 
 // The arrangements that are one swap from the frontier and haven't been seen.
-fn one_swap_on(wheels: Wheels, frontier: Frontier, edit seen: Set<Letters>) -> Frontier {
-  proved require every letters, _ in frontier { letters.size == wheels.size() }
+fn one_swap_on(
+  wheels: Wheels,
+  frontier: Frontier,
+  edit seen: Set<Letters>,
+  start: ProofOnly<Letters>,
+) -> Frontier {
+  proved require start.size == wheels.size() and are_arrangements(start, seen)
+  proved require every letters, route in frontier {
+    letters.size == wheels.size()
+      and is_permutation(letters, start)
+      and route.size <= most_arrangements
+  }
+
+  claim terminates
+  claim never panics
+  claim are_arrangements(start, seen) and seen.size == (old seen).size + result.size
   claim every letters: Letters {
     seen.has(letters) == ((old seen).has(letters) or result.has(letters))
   }
@@ -69,6 +90,7 @@ fn one_swap_on(wheels: Wheels, frontier: Frontier, edit seen: Set<Letters>) -> F
 
   var next: Frontier = Map()
   for letters, route in frontier {
+    invariant are_arrangements(start, seen) and seen.size == (old seen).size + next.size
     invariant every other: Letters {
       seen.has(other) == ((old seen).has(other) or next.has(other))
     }
@@ -78,6 +100,7 @@ fn one_swap_on(wheels: Wheels, frontier: Frontier, edit seen: Set<Letters>) -> F
 
     spec before = seen
     for step in 0..wheels.lap() {
+      invariant are_arrangements(start, seen) and seen.size == (old seen).size + next.size
       invariant every other: Letters {
         seen.has(other) == ((old seen).has(other) or next.has(other))
       }
@@ -88,6 +111,7 @@ fn one_swap_on(wheels: Wheels, frontier: Frontier, edit seen: Set<Letters>) -> F
 
       reached = wheels.swapped(letters, step)
       if seen.has(reached) { continue }
+      proof few_arrangements(start, seen)
       seen.add(reached)
       next[reached] = route + [step]
     }

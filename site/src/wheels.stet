@@ -6,7 +6,8 @@ pub type Letters = List<u8>
 pub type WheelSize = Int where 1 <= it < most_letters
 
 // How many letters each wheel carries. A word begins on the left wheel and ends on the right.
-pub data Wheels { left: WheelSize, right: WheelSize } where left != right
+pub data Wheels { left: WheelSize, right: WheelSize }
+  where left != right and left + right <= most_letters
 
 // Two places in a word, one on each wheel.
 pub data Pair { left: Int, right: Int }
