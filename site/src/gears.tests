@@ -1,5 +1,10 @@
+// Every way that a puzzle is split.
+const splits: List<(wheels.WheelSize, wheels.WheelSize)> = [
+  (1, 2), (1, 3), (2, 3), (2, 4), (4, 2), (1, 5), (3, 4), (3, 5),
+]
+
 test "the letters that a press would swap are drawn nearest to where the wheels touch" {
-  (left, right) = each((1, 2), (1, 3), (2, 3), (2, 4), (1, 5), (3, 4), (3, 5))
+  (left, right) = splits[each(0..splits.size)]
   sizes = Wheels { left, right }
   gears = Gears.of(sizes)
   touch = gears.left.center.around(gears.left.radius, 0.0)

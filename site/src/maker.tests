@@ -1,5 +1,5 @@
 import test_tabs { BrowserTab, css, open_tab, role, wait }
-import ./helpers { in_row, open_paused, status, swap, tally }
+import ./helpers { in_row, meeting, open_paused, status, swap, tally }
 
 with test_tabs
 
@@ -41,6 +41,14 @@ test "words with no solution are refused with a reason, and the game is left as 
 test "a link to words with no solution opens the usual round, and says why" {
   tab = open_tab(each("/?turn=apple&into=grape", "/?turn=apple", "/?turn=%3Cb%3E&into=%3Eb%3C"))
   expect in_row(tab) == "LEMON" and tab.has_text(css(".toast"), "can't be played")
+}
+
+test "a word with more letters on the left wheel can be won" {
+  tab = open_paused("/?turn=lemons&into=melons")
+  expect meeting(tab) == "ON" and tally(tab) == "0 3 4/6"
+  for pair in ["MS", "LM", "SL"] { swap(tab, pair) }
+  wait(2s)
+  expect status(tab).starts_with("MELONS in 3 swaps.") and tab.count(css(".wheel.home")) == 2
 }
 
 test "the shortest words can be won without the wheels moving" {

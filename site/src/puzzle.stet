@@ -18,6 +18,16 @@ pub type Puzzle {
   claim every route: Route {
     if followed(@wheels, @start, route) == @target { route.size >= @solution.size }
   }
+  // The word is split as evenly as a solution allows.
+  claim every other: Wheels {
+    if smaller_of(other) > smaller_of(@wheels) { has_no_solution(other, @start, @target) }
+  }
+
+spec fn smaller_of(split: Wheels) -> Int { min(split.left, split.right) }
+
+spec fn has_no_solution(split: Wheels, start: Letters, target: Letters) -> Bool {
+  split.size() != start.size or every route: Route { followed(split, start, route) != target }
+}
 
 pub fn Puzzle.par(self) -> Size {
   claim result == @solution.size
@@ -46,10 +56,20 @@ pub fn Puzzle.between(first_word: Str, second_word: Str) -> Puzzle fails Refusal
   // The search would find this out too, but only after trying every arrangement.
   if start.sorted() != target.sorted() { fail Refusal.no_solution }
 
-  for left in reverse 1..=(start.size - 1) / 2 {
-    wheels = Wheels { left, right: start.size - left }
-    if shortest_route(wheels, start, target) is some(solution) {
-      return Puzzle { wheels, start, target, solution }
+  for smaller in reverse 1..(start.size + 1) / 2 {
+    invariant every other: Wheels {
+      if smaller_of(other) >= smaller { has_no_solution(other, start, target) }
+    }
+
+    // Two and four keep different letters apart than four and two do, so both are tried.
+    larger = start.size - smaller
+    splits = [Wheels { left: smaller, right: larger }, Wheels { left: larger, right: smaller }]
+    for i, wheels in splits {
+      invariant every tried in 0..i { has_no_solution(splits[tried], start, target) }
+
+      if shortest_route(wheels, start, target) is some(solution) {
+        return Puzzle { wheels, start, target, solution }
+      }
     }
   }
 

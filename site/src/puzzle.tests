@@ -19,6 +19,11 @@ test "six letters are split two and four only if that has a solution" {
   expect Puzzle.between("sacred", "scared").wheels == Wheels { left: 2, right: 4 }
 }
 
+test "six letters are split four and two before one and five, but after two and four" {
+  expect Puzzle.between("lemons", "melons").wheels == Wheels { left: 4, right: 2 }
+  expect Puzzle.between("dealer", "realed").wheels == Wheels { left: 2, right: 4 }
+}
+
 test "any shuffle of up to seven letters is accepted, and its solution works" (seed: u32) {
   var rng = random.new(seed)
   start = List.filled_by(3 + rng.below(5), _ => u8(65 + rng.below(6)))
