@@ -1,5 +1,6 @@
 // Where the wheels and their letters are drawn. A wheel's radius and its teeth are in proportion to
 // its letters, so the two roll on each other as real gears would.
+import math { tau }
 import ./geometry { Point, origin }
 import ./wheels { Wheels }
 
@@ -9,6 +10,8 @@ pub const height = 440.0
 const teeth_per_letter = 8
 const largest_radius = 188.0
 const largest_tile = 37.0
+const tile_to_rim = 28.0
+const least_tile_gap = 26.0
 
 pub data Gear { center: Point, radius: F64, letters: Int, is_left: Bool }
 pub data Gears { left: Gear, right: Gear, tile_radius: F64 }
@@ -34,8 +37,20 @@ pub fn Gears.of(wheels: Wheels) -> Gears {
       letters: wheels.right,
       is_left: false,
     },
-    tile_radius: min(min(largest_tile, 0.8 * unit), min(left, right) - 14.0),
+    tile_radius: min(
+      min(largest_tile, 0.8 * unit),
+      tile_that_fits(min(left, right), min(wheels.left, wheels.right)),
+    ),
   }
+}
+
+// The radius of the largest tiles that a wheel has room for.
+fn tile_that_fits(radius: F64, letters: Int) -> F64 {
+  if letters == 1 { return radius - 14.0 }
+
+  // Half of the distance between two neighbors' centers, for each unit that they are from the hub.
+  spread = (tau / F64(2 * letters)).sin()
+  ((radius - tile_to_rim) * spread - least_tile_gap / 2.0) / (1.0 + spread)
 }
 
 // Where a place in the word is, after a number of steps that needn't be whole.
@@ -47,7 +62,7 @@ pub fn Gears.socket(self, place: Int, steps: F64) -> Point {
     (@right, 0.5 + F64(place - split) / F64(@right.letters))
   }
 
-  gear.center.around(max(0.0, gear.radius - @tile_radius - 28.0), turns + gear.turns(steps))
+  gear.center.around(max(0.0, gear.radius - @tile_radius - tile_to_rim), turns + gear.turns(steps))
 }
 
 // The left wheel turns clockwise, and drives the right one the other way.

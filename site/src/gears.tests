@@ -19,10 +19,21 @@ test "the letters that a press would swap are drawn nearest to where the wheels 
 }
 
 test "the tiles have room between them" {
-  (left, right) = each((1, 2), (2, 3), (1, 5), (3, 4), (3, 5))
+  (left, right) = splits[each(0..splits.size)]
   gears = Gears.of(Wheels { left, right })
   for place in 1..left + right {
     gap = gears.socket(place, 0.0).distance(gears.socket(place - 1, 0.0)) - 2.0 * gears.tile_radius
     expect gap > 25.0
+  }
+}
+
+test "the wheels fit the drawing, and each has tiles on it that are large enough to read" {
+  (left, right) = splits[each(0..splits.size)]
+  gears = Gears.of(Wheels { left, right })
+  expect gears.tile_radius > 22.0
+  for place in 0..left + right {
+    Gear { center, radius, .. } = if place < left { gears.left } else { gears.right }
+    expect radius < center.x < width - radius and radius < center.y < height - radius
+    expect gears.socket(place, 0.0).distance(center) + gears.tile_radius < radius
   }
 }
