@@ -1,7 +1,4 @@
-// Every way that a puzzle is split.
-const splits: List<(wheels.WheelSize, wheels.WheelSize)> = [
-  (1, 2), (1, 3), (2, 3), (2, 4), (4, 2), (1, 5), (3, 4), (3, 5),
-]
+import ./helpers { splits }
 
 test "the letters that a press would swap are drawn nearest to where the wheels touch" {
   (left, right) = splits[each(0..splits.size)]

@@ -1,4 +1,10 @@
 import test_tabs { BrowserTab, css, open_tab }
+import ./wheels { WheelSize }
+
+// Every way that a puzzle is split.
+pub const splits: List<(WheelSize, WheelSize)> = [
+  (1, 2), (1, 3), (2, 3), (2, 4), (4, 2), (1, 5), (3, 4), (3, 5),
+]
 
 pub fn on_wheels(tab: BrowserTab) -> Text { tab.texts(css(".machine .tile > text")).join("") }
 

@@ -2,6 +2,8 @@
 import ./search { Route, followed, shortest_route }
 import ./wheels { Letters, Wheels, most_letters }
 
+part proofs/puzzle
+
 // It takes three letters to fill two wheels of different sizes.
 pub const fewest_letters = 3
 
@@ -42,13 +44,30 @@ pub table Refusal | reason: Str {
   no_solution     | "No swaps can do that. Both words need exactly the same letters."
 }
 
+spec fn is_all_letters(typed: [u8]) -> Bool {
+  every byte in typed { 'A' <= byte <= 'Z' }
+}
+
 // Splits the word as evenly as a solution allows. Wheels whose sizes share a factor keep some
 // letters apart for ever, so being anagrams isn't always enough.
 pub fn Puzzle.between(first_word: Str, second_word: Str) -> Puzzle fails Refusal {
-  claim if succeeds {
-    result.start == first_word.trim().upper_ascii().bytes
-      and result.target == second_word.trim().upper_ascii().bytes
-  }
+  spec first = first_word.trim().upper_ascii().bytes
+  spec second = second_word.trim().upper_ascii().bytes
+  spec are_letters = is_all_letters(first) and is_all_letters(second)
+  spec sizes_fit = 3 <= first.size <= 8 and 3 <= second.size <= 8
+  claim terminates
+  claim never panics
+  claim if succeeds { result.start == first and result.target == second }
+
+  // Any two anagrams of 3 to 8 letters are accepted, and nothing else is.
+  claim succeeds
+    == (are_letters and sizes_fit and first != second and is_permutation(first, second))
+
+  // The reason that a player is given is true.
+  claim if fails :not_letters { not are_letters }
+  claim if fails :wrong_size { not sizes_fit }
+  claim if fails :same_word { first == second }
+  claim if fails :no_solution { not is_permutation(first, second) }
 
   (start, target) = (letters_of(first_word), letters_of(second_word))
   if start == target { fail Refusal.same_word }
@@ -73,7 +92,8 @@ pub fn Puzzle.between(first_word: Str, second_word: Str) -> Puzzle fails Refusal
     }
   }
 
-  fail Refusal.no_solution
+  proof one_and_the_rest_has_a_solution(start, target)
+  panic("any anagram has a solution with one letter on the left wheel")
 }
 
 fn letters_of(word: Str) -> Letters {

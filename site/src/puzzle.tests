@@ -1,4 +1,5 @@
 import random
+import ./helpers { splits }
 
 expect Puzzle.between("lemon", "melon").par() == 1
 expect Puzzle.between(" Lemon ", "MELON").title() == "lemon into melon"
@@ -24,9 +25,9 @@ test "six letters are split four and two before one and five, but after two and 
   expect Puzzle.between("dealer", "realed").wheels == Wheels { left: 2, right: 4 }
 }
 
-test "any shuffle of up to seven letters is accepted, and its solution works" (seed: u32) {
+test "any shuffle of up to eight letters is accepted, and its solution works" (seed: u32) {
   var rng = random.new(seed)
-  start = List.filled_by(3 + rng.below(5), _ => u8(65 + rng.below(6)))
+  start = List.filled_by(3 + rng.below(6), _ => u8(65 + rng.below(6)))
   var target = copy start
   rng.shuffle(edit target)
   if target == start { return }
@@ -35,4 +36,11 @@ test "any shuffle of up to seven letters is accepted, and its solution works" (s
   var letters = copy start
   for step in puzzle.solution { letters = puzzle.wheels.swapped(letters, step) }
   expect letters == target
+  expect splits.has((puzzle.wheels.left, puzzle.wheels.right))
+}
+
+// No two letters are alike, and a separate program found no arrangement that's farther away.
+test "the longest search of all finds its par" {
+  puzzle = Puzzle.between("abcdefgh", "bcaeghdf")
+  expect puzzle.wheels == Wheels { left: 3, right: 5 } and puzzle.par() == 9
 }

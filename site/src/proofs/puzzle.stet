@@ -1,0 +1,61 @@
+part of puzzle
+
+// A letter that's alone on its wheel meets every other, so it can carry any letter to any place.
+proof fn one_and_the_rest_has_a_solution(start: Letters, target: Letters) {
+  require fewest_letters <= start.size <= most_letters and is_permutation(start, target)
+
+  spec split = Wheels { left: 1, right: start.size - 1 }
+  claim not has_no_solution(split, start, target)
+
+  finishes(split, start, target, [], start.size)
+}
+
+// If a route leaves only the first `unsettled` places wrong, two more swaps settle the last of
+// them.
+proof fn finishes(split: Wheels, start: Letters, target: Letters, route: Route, unsettled: Int) {
+  require split.left == 1 and split.size() == start.size == target.size
+  require is_permutation(start, target)
+  require 1 <= unsettled <= start.size and route.size <= 2 * (start.size - unsettled)
+  require every settled in unsettled..start.size {
+    followed(split, start, route)[settled] == target[settled]
+  }
+
+  decreases unsettled
+  claim not has_no_solution(split, start, target)
+
+  spec letters = followed(split, start, route)
+  spec place = unsettled - 1
+  is_among_the_unsettled(letters, target, unsettled)
+  if place == 0 {
+    prove letters == target
+  } else if letters[..unsettled].find(target[place]) is some(from) {
+    if from == 0 {
+      lone_letter_trades(split, start, route, place)
+      finishes(split, start, target, route + [place - 1], place)
+    } else {
+      spec fetched: Route = route + [from - 1]
+      lone_letter_trades(split, start, route, from)
+      lone_letter_trades(split, start, fetched, place)
+      finishes(split, start, target, fetched + [place - 1], place)
+    }
+  }
+}
+
+proof fn lone_letter_trades(split: Wheels, start: Letters, route: [Size], place: Int) {
+  require split.left == 1 and split.size() == start.size and 1 <= place < start.size
+  claim followed(split, start, route + [place - 1])
+    == followed(split, start, route).swapped(0, place)
+
+  prove split.pair_at(place - 1) == wheels.Pair { left: 0, right: place }
+}
+
+proof fn is_among_the_unsettled(letters: [u8], target: [u8], unsettled: Int) {
+  require is_permutation(letters, target) and 1 <= unsettled <= target.size == letters.size
+  require letters[unsettled..] == target[unsettled..]
+  claim letters[..unsettled].has(target[unsettled - 1])
+
+  spec wanted = target[unsettled - 1]
+  permutation_count_of(letters, target, wanted)
+  count_of_concat(letters[..unsettled], letters[unsettled..], wanted)
+  count_of_concat(target[..unsettled], target[unsettled..], wanted)
+}
