@@ -1,7 +1,9 @@
 // One attempt at a puzzle.
 import ./puzzle { Puzzle }
-import ./search { Route, followed, shortest_route }
+import ./search { LongRoute, Route, followed, is_swaps_away, shortest_route }
 import ./wheels { Letters, Pair, Wheels, home_once_a_lap }
+
+part proofs/game
 
 pub type Game {
   pub readonly puzzle: Puzzle,
@@ -140,9 +142,35 @@ pub fn Game.undo(edit self) {
   @letters = @puzzle.wheels.swapped(@letters, @step)
 }
 
+spec fn brings_nearer(split: Wheels, letters: Letters, target: Letters, step: Size) -> Bool {
+  letters.size == split.size() and any count: Size {
+    is_swaps_away(split, letters, target, count)
+      and is_swaps_away(split, split.swapped(letters, step), target, count - 1)
+  }
+}
+
 // The first swap of a shortest way from here to the target.
 pub fn Game.best_swap(self) -> Pair? {
+  spec split = @puzzle.wheels
+  claim terminates
+  claim never panics
+
+  // No muddle is a dead end.
+  claim (result is none) == @is_spelled()
+
+  // The pair meets within a lap, and whenever it does, a press leaves the word one swap nearer.
+  claim if result is some(pair) {
+    any step in 0..split.lap() { split.pair_at(step) == pair }
+  }
+
+  claim every step: Size {
+    if result == split.pair_at(step) { brings_nearer(split, @letters, @puzzle.target, step) }
+  }
+
+  prove followed(split, @letters, []) == @letters
+  proof there_is_a_way_on(split, @puzzle.start, @swaps, @puzzle.solution)
   route = try shortest_route(@puzzle.wheels, @letters, @puzzle.target)
+  proof first_swap_brings_nearer(split, @letters, @puzzle.target, route)
   @puzzle.wheels.pair_at(try route.first())
 }
 

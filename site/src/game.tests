@@ -69,7 +69,13 @@ test "the wheels of a won game don't turn either way" {
 type Move = turn | turn_back | swap | undo
 
 test "from any muddle, following the hints spells the target" (moves: List<Move>) {
-  (start, target) = each(("earth", "heart"), ("sacred", "scared"), ("rescue", "secure"))
+  (start, target) = each(
+    ("earth", "heart"),
+    ("sacred", "scared"),
+    ("lemons", "melons"),
+    ("rescue", "secure"),
+    ("stressed", "desserts"),
+  )
   var game = Game(Puzzle.between(start, target))
   for move in moves {
     match move {

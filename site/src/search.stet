@@ -19,6 +19,21 @@ pub spec fn followed(wheels: Wheels, start: Letters, route: [Size]) -> Letters {
   wheels.swapped(followed(wheels, start, route[..route.size - 1]), last)
 }
 
+// A route of any length, for proofs that join several, which might not fit in a List.
+pub spec data LongRoute { steps: List<Size> }
+
+// Whether the target takes exactly this many swaps: some route has that many, and none has fewer.
+pub spec fn is_swaps_away(wheels: Wheels, letters: Letters, target: Letters, count: Int) -> Bool {
+  require letters.size == wheels.size()
+
+  (any route: Route {
+    followed(wheels, letters, route) == target and route.size == count
+  })
+    and every route: Route {
+      if followed(wheels, letters, route) == target { route.size >= count }
+    }
+}
+
 pub fn shortest_route(wheels: Wheels, start: Letters, target: Letters) -> Route? {
   require start.size == wheels.size()
   claim terminates
@@ -30,6 +45,10 @@ pub fn shortest_route(wheels: Wheels, start: Letters, target: Letters) -> Route?
     if followed(wheels, start, other) == target {
       result is some(route) and route.size <= other.size
     }
+  }
+
+  claim if result is none {
+    every long: LongRoute { followed(wheels, start, long.steps) != target }
   }
 
   var seen = Set<Letters>(), frontier: Frontier = Map(), depth = 0
@@ -59,6 +78,10 @@ pub fn shortest_route(wheels: Wheels, start: Letters, target: Letters) -> Route?
 
   prove every other: Route { seen.has(followed(wheels, start, other)) } by {
     no_way_out(wheels, start, seen, other)
+  }
+
+  prove every long: LongRoute { seen.has(followed(wheels, start, long.steps)) } by {
+    no_way_out(wheels, start, seen, long.steps)
   }
 
   none

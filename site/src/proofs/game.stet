@@ -1,0 +1,83 @@
+part of game
+
+// From anywhere, a player can take back each swap and then follow the puzzle's solution.
+proof fn there_is_a_way_on(split: Wheels, start: Letters, swaps: [Size], solution: [Size]) {
+  require start.size == split.size()
+  claim any long: LongRoute {
+    followed(split, followed(split, start, swaps), long.steps) == followed(split, start, solution)
+  }
+
+  retracing_leads_back(split, start, swaps, solution)
+  spec long = LongRoute { steps: retraced(swaps) + solution }
+  prove followed(split, followed(split, start, swaps), long.steps)
+    == followed(split, start, solution)
+}
+
+spec fn retraced(swaps: [Size]) -> [Size] {
+  last = swaps.last() else return []
+  [last] + retraced(swaps[..swaps.size - 1])
+}
+
+proof fn retracing_leads_back(split: Wheels, start: Letters, swaps: [Size], onward: [Size]) {
+  require start.size == split.size()
+  claim followed(split, followed(split, start, swaps), retraced(swaps) + onward)
+    == followed(split, start, onward)
+
+  if swaps.last() is some(last) {
+    spec earlier = swaps[..swaps.size - 1]
+    retracing_leads_back(split, start, earlier, onward)
+    first_then_the_rest(split, followed(split, start, swaps), last, retraced(earlier) + onward)
+    prove split.swapped(followed(split, start, swaps), last) == followed(split, start, earlier)
+  }
+}
+
+proof fn first_then_the_rest(split: Wheels, start: Letters, first: Size, rest: [Size]) {
+  require start.size == split.size()
+  claim followed(split, start, [first] + rest) == followed(split, split.swapped(start, first), rest)
+
+  if rest.size > 0 {
+    first_then_the_rest(split, start, first, rest[..rest.size - 1])
+  }
+}
+
+// Were there a shorter way on after the first swap, there'd be a shorter route than the shortest.
+proof fn rest_is_shortest(split: Wheels, letters: Letters, target: Letters, route: Route) {
+  require letters.size == split.size() and route.size > 0
+  require followed(split, letters, route) == target
+    and is_swaps_away(split, letters, target, route.size)
+
+  spec after = split.swapped(letters, route[0])
+  claim is_swaps_away(split, after, target, route.size - 1)
+
+  first_then_the_rest(split, letters, route[0], route[1..])
+  prove every other: Route {
+    if other.size < route.size - 1 { followed(split, after, other) != target }
+  } by {
+    first_then_the_rest(split, letters, route[0], other)
+  }
+}
+
+proof fn first_swap_brings_nearer(split: Wheels, letters: Letters, target: Letters, route: Route) {
+  require letters.size == split.size()
+  require followed(split, letters, route) == target
+    and is_swaps_away(split, letters, target, route.size)
+  claim if route.size > 0 {
+    any step in 0..split.lap() { split.pair_at(step) == split.pair_at(route[0]) }
+  }
+
+  claim every step: Size {
+    if route.size > 0 and split.pair_at(step) == split.pair_at(route[0]) {
+      brings_nearer(split, letters, target, step)
+    }
+  }
+
+  if route.size > 0 {
+    wheels.laps_repeat(split, route[0])
+    rest_is_shortest(split, letters, target, route)
+    prove every step: Size {
+      if split.pair_at(step) == split.pair_at(route[0]) {
+        split.swapped(letters, step) == split.swapped(letters, route[0])
+      }
+    }
+  }
+}
