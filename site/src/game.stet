@@ -28,7 +28,14 @@ pub fn Game.meeting(self) -> Pair { @puzzle.wheels.pair_at(@step) }
 
 pub fn Game.is_right(self, place: Int) -> Bool { @letters[place] == @puzzle.target[place] }
 
+// How many of these letters are where the target has them.
+spec fn in_place(letters: Letters, target: Letters) -> Int {
+  range_list(0, letters.size).count(place => letters.get(place) == target.get(place))
+}
+
 pub fn Game.right_count(self) -> Int {
+  claim result == in_place(@letters, @puzzle.target)
+
   List.filled_by(@letters.size, place => place).count(place => @is_right(place))
 }
 
@@ -177,7 +184,33 @@ pub fn Game.best_swap(self) -> Pair? {
 // How far the drawn object has changed. It's 0 at the start and 1 when every letter is right, and
 // falls toward -1 if letters that began in the right place are moved out of it.
 pub fn Game.progress(self) -> F64 {
+  spec now = in_place(@letters, @puzzle.target)
+  spec at_start = in_place(@puzzle.start, @puzzle.target)
+  claim never panics
+  claim -1.0 <= result <= 1.0
+  claim (result == 1.0) == @is_spelled()
+  claim (result == 0.0) == (now == at_start) and (result < 0.0) == (now < at_start)
+
   right_at_start = Game(@puzzle).right_count()
   gained = @right_count() - right_at_start
-  F64(gained) / F64(if gained < 0 { right_at_start } else { @letters.size - right_at_start })
+  proof all_in_place(@letters, @puzzle.target)
+  proof all_in_place(@puzzle.start, @puzzle.target)
+  most = if gained < 0 { right_at_start } else { @letters.size - right_at_start }
+  proof fraction_is_in_range(gained, most)
+  F64(gained) / F64(most)
+}
+
+// The picture is farther along exactly when more letters are right.
+pub proof fn progress_follows_the_letters(one: Game, other: Game) {
+  require identical(one.puzzle, other.puzzle)
+  claim (one.progress() < other.progress()) == (one.right_count() < other.right_count())
+
+  spec at_start = in_place(one.puzzle.start, one.puzzle.target)
+  spec first = one.right_count() - at_start
+  spec second = other.right_count() - at_start
+  all_in_place(one.puzzle.start, one.puzzle.target)
+  if first < 0 and second < 0 { fractions_keep_order(first, second, at_start) }
+  if first >= 0 and second >= 0 {
+    fractions_keep_order(first, second, one.letters.size - at_start)
+  }
 }

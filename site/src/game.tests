@@ -66,6 +66,17 @@ test "the wheels of a won game don't turn either way" {
   expect game.step == 0
 }
 
+test "progress is -1 with no letter right, unless none was right at the start" {
+  (start, target, progress) = each(("lemon", "melon", -1.0), ("lemon", "emonl", 0.0))
+  var game = Game(Puzzle.between(start, target))
+  for _ in 0..2 {
+    game.turn()
+    game.swap()
+  }
+
+  expect game.letters == "ONMLE".bytes and game.progress() == progress
+}
+
 type Move = turn | turn_back | swap | undo
 
 test "from any muddle, following the hints spells the target" (moves: List<Move>) {
