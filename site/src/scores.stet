@@ -11,17 +11,33 @@ pub table stars_for(over_par: Int, was_hinted: Bool) -> Stars {
   _     | _     => 1
 }
 
+pub proof fn stars_are_as_promised(over_par: Size, was_hinted: Bool) {
+  spec earned = stars_for(over_par, was_hinted)
+  claim (earned == 3) == (over_par == 0 and not was_hinted)
+  claim (earned >= 2) == (over_par <= 2)
+
+  // A round with no stars counts as not won.
+  claim earned >= 1
+}
+
 // These are kept by title, so that rounds can be added or reordered.
 pub data Scores { best: Map<Text, Stars> = Map() }
 Scores is Json
 
-pub fn Scores.stars(self, title: Str) -> Stars { @best.get(title) else 0 }
+pub fn Scores.stars(self, title: Str) -> Stars {
+  claim if @best.has(title) { result == @best[title] } else { result == 0 }
+
+  @best.get(title) else 0
+}
 
 pub fn Scores.record(edit self, title: Str, stars: Stars) {
   claim @stars(title) == max(stars, old @stars(title))
 
   // Playing again never costs a star, in this round or in any other.
   claim every other, earned in old @best { (@best.get(other) else 0) >= earned }
+
+  // No other round is added, removed or changed.
+  claim every other: Text { other == title or @best.get(other) == (old @best).get(other) }
 
   @best[title] = max(stars, @stars(title))
 }

@@ -1,10 +1,18 @@
-import test_tabs { css, wait }
+import test_tabs { BrowserTab, css, wait }
 import ./helpers { in_row, open_paused, status, swap }
 
 with test_tabs
 
 expect [0, 1, 2, 3].map(over => stars_for(over, false)) == [3, 2, 2, 1]
 expect [0, 1, 2, 3].map(over => stars_for(over, true)) == [2, 2, 2, 1]
+
+// The stars that the gallery shows for the first three rounds.
+fn saved_stars(tab: BrowserTab) -> List<Int> {
+  tab.click("Rounds")
+  earned = [1, 2, 3].map(round => tab.count(css(".gallery li:nth-child({round}) .earned")))
+  tab.click("Close")
+  earned
+}
 
 test "par earns three stars, and the next visit starts at the next round" {
   tab = open_paused()
@@ -28,6 +36,18 @@ test "a hint costs the third star, until the round is restarted" {
   swap(tab, "LM")
   wait(2s)
   expect tab.count(css(".prize .earned")) == 3
+}
+
+test "two swaps over par earn two stars, and a better win later raises just that round's" {
+  tab = open_paused()
+  for pair in ["EM", "ME", "LM"] { swap(tab, pair) }
+  wait(2s)
+  expect status(tab) == "MELON in 3 swaps. That's 2 over par."
+  expect saved_stars(tab) == [2, 0, 0]
+  tab.click("Restart")
+  swap(tab, "LM")
+  tab.reload()
+  expect saved_stars(tab) == [3, 0, 0]
 }
 
 test "a long way round earns one star" {
