@@ -82,7 +82,7 @@ fn advice() -> Text {
   }
 
   if play.game.is_spelled() { return "That spells {target}!" }
-  if play.hint is some(pair) {
+  if play.game.hint is some(pair) {
     return "Swap the blue {letters_at(pair, "and")} when they meet."
   }
 

@@ -1,5 +1,6 @@
 // One attempt at a puzzle.
 import ./puzzle { Puzzle }
+import ./scores { Stars, stars_for }
 import ./search { LongRoute, Route, followed, is_swaps_away, shortest_route }
 import ./wheels { Letters, Pair, Wheels, home_once_a_lap }
 
@@ -11,15 +12,20 @@ pub type Game {
   // How far the wheels have turned since they were last at their marks together.
   pub readonly step: Size = 0,
   pub readonly swaps: Route = [],
+  pub readonly hint: Pair? = none,
+  was_hinted: Bool = false,
 }
   claim @step < @puzzle.wheels.lap()
   claim every step in @swaps { step < @puzzle.wheels.lap() }
   // The letters are always the first word's, and only the swaps that are counted have moved them.
   claim @letters.size == @puzzle.start.size and is_permutation(@letters, @puzzle.start)
   claim @letters == followed(@puzzle.wheels, @puzzle.start, @swaps)
+  // A hint is never shown for free, or left over from before the letters moved.
+  claim if @hint is some(pair) { @was_hinted and is_best_swap(@puzzle, @letters, pair) }
 
 pub fn Game.new(puzzle: Puzzle) -> Game {
   claim identical(result.puzzle, puzzle) and result.step == 0 and result.swaps.is_empty()
+  claim not result.was_hinted
 
   Game { puzzle, letters: puzzle.start }
 }
@@ -62,6 +68,18 @@ pub fn Game.is_won(self) -> Bool {
 }
 
 pub fn Game.over_par(self) -> Int { @swaps.size - @puzzle.par() }
+
+// What the game earns, once the word is spelled.
+pub fn Game.stars(self) -> Stars {
+  spec par = @puzzle.solution.size
+  claim (result == 3) == (@swaps.size == par and not @was_hinted)
+  claim if @is_spelled() { (result >= 2) == (@swaps.size <= par + 2) }
+
+  // A round with no stars counts as not won.
+  claim result >= 1
+
+  stars_for(@over_par(), @was_hinted)
+}
 
 // Whether one step comes straight after another, going round the lap.
 spec fn is_next(on: Wheels, earlier: Int, later: Int) -> Bool {
@@ -122,8 +140,8 @@ pub fn Game.swap(edit self) {
     @swaps == old @swaps + [old @step]
   }
 
-  // The wheels stay where they are.
-  claim identical(self, Game { ..old self, letters: @letters, swaps: @swaps })
+  // The wheels stay where they are, and a hint that was used still counts.
+  claim identical(@puzzle, old @puzzle) and @step == old @step and @was_hinted == old @was_hinted
 
   // The letters that are traded are those that the player was told are meeting.
   spec pair = old @meeting()
@@ -132,11 +150,12 @@ pub fn Game.swap(edit self) {
   if @is_spelled() { return }
   @letters = @puzzle.wheels.swapped(@letters, @step)
   @swaps.push(@step)
+  @hint = none
 }
 
 // Winds the wheels back to the last swap, and takes it back.
 pub fn Game.undo(edit self) {
-  claim identical(@puzzle, old @puzzle)
+  claim identical(@puzzle, old @puzzle) and @was_hinted == old @was_hinted
   claim if old @is_spelled() or old @swaps.is_empty() {
     identical(self, old self)
   } else {
@@ -147,6 +166,7 @@ pub fn Game.undo(edit self) {
   if @is_spelled() { return }
   @step = @swaps.pop() else return
   @letters = @puzzle.wheels.swapped(@letters, @step)
+  @hint = none
 }
 
 spec fn brings_nearer(split: Wheels, letters: Letters, target: Letters, step: Size) -> Bool {
@@ -156,23 +176,33 @@ spec fn brings_nearer(split: Wheels, letters: Letters, target: Letters, step: Si
   }
 }
 
+// The pair meets within a lap, and whenever it does, a press leaves the word one swap nearer.
+spec fn is_best_swap(played: Puzzle, letters: Letters, pair: Pair) -> Bool {
+  split = played.wheels
+  meets = any step in 0..split.lap() { split.pair_at(step) == pair }
+  meets and every step: Size {
+    if split.pair_at(step) == pair { brings_nearer(split, letters, played.target, step) }
+  }
+}
+
+pub fn Game.show_hint(edit self) {
+  claim identical(@puzzle, old @puzzle) and @step == old @step and @swaps == old @swaps
+  claim if old @is_spelled() { identical(self, old self) } else { @hint is not none }
+
+  if @is_spelled() or @hint is not none { return }
+  @hint = @best_swap()
+  @was_hinted = true
+}
+
 // The first swap of a shortest way from here to the target.
-pub fn Game.best_swap(self) -> Pair? {
+fn Game.best_swap(self) -> Pair? {
   spec split = @puzzle.wheels
   claim terminates
   claim never panics
 
   // No muddle is a dead end.
   claim (result is none) == @is_spelled()
-
-  // The pair meets within a lap, and whenever it does, a press leaves the word one swap nearer.
-  claim if result is some(pair) {
-    any step in 0..split.lap() { split.pair_at(step) == pair }
-  }
-
-  claim every step: Size {
-    if result == split.pair_at(step) { brings_nearer(split, @letters, @puzzle.target, step) }
-  }
+  claim if result is some(pair) { is_best_swap(@puzzle, @letters, pair) }
 
   prove followed(split, @letters, []) == @letters
   proof there_is_a_way_on(split, @puzzle.start, @swaps, @puzzle.solution)

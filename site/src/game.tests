@@ -77,7 +77,7 @@ test "progress is -1 with no letter right, unless none was right at the start" {
   expect game.letters == "ONMLE".bytes and game.progress() == progress
 }
 
-type Move = turn | turn_back | swap | undo
+type Move = turn | turn_back | swap | undo | hint
 
 test "from any muddle, following the hints spells the target" (moves: List<Move>) {
   (start, target) = each(
@@ -94,13 +94,15 @@ test "from any muddle, following the hints spells the target" (moves: List<Move>
       :turn_back => game.turn_back()
       :swap => game.swap()
       :undo => game.undo()
+      :hint => game.show_hint()
     }
   }
 
   shortest =
     shortest_route(game.puzzle.wheels, game.letters, game.puzzle.target) else panic("stuck")
   for _ in shortest {
-    hint = game.best_swap() else panic("no hint")
+    game.show_hint()
+    hint = game.hint else panic("no hint")
     while game.meeting() != hint { game.turn() }
     game.swap()
   }

@@ -7,9 +7,7 @@ import ./panels
 import ./puzzle { Puzzle }
 import ./rounds
 import ./saved
-import ./scores { stars_for }
 import ./sound
-import ./wheels { Pair }
 
 // The wheels wait at their marks for long enough to read the word.
 const at_the_marks = Motion { delay: 1.5 }
@@ -17,8 +15,6 @@ const at_the_marks = Motion { delay: 1.5 }
 pub var game = Game(rounds.first_to_play(saved.scores).puzzle())
 pub var motion = at_the_marks
 pub var is_paused = Window.matches_media("(prefers-reduced-motion: reduce)")
-pub var hint: Pair? = none
-var was_hinted = false
 
 pub live position = rounds.position_of(@game.puzzle)
 pub live following = if @position is some(i) { rounds.built_in.get(i + 1) } else { none }
@@ -26,7 +22,7 @@ pub live following = if @position is some(i) { rounds.built_in.get(i + 1) } else
 // The round is over once the wheels are seen to be home.
 pub live is_over = @game.is_won() and @motion.is_settled()
 live is_driven = not @is_paused and panels.current is none and not @game.is_spelled()
-pub live stars = stars_for(@game.over_par(), @was_hinted)
+pub live stars = @game.stars()
 pub live can_undo = not @game.is_spelled() and not @game.swaps.is_empty()
 
 pub fn swap() {
@@ -35,7 +31,6 @@ pub fn swap() {
   right_before = @game.right_count()
   @game.swap()
   sound.swapped(right_before, @game.right_count())
-  @hint = none
   if @game.is_spelled() {
     @motion.glide(0)
 
@@ -48,7 +43,6 @@ pub fn undo() {
   if not @can_undo { return }
   step_before = @game.step
   @game.undo()
-  @hint = none
   @motion.glide(-(step_before - @game.step).floor_mod(@game.puzzle.wheels.lap()))
   @motion.flight = Flight { pair: @game.meeting() }
 }
@@ -70,18 +64,12 @@ pub fn toggle_pause() {
   @motion.glide(0)
 }
 
-pub fn show_hint() {
-  if @game.is_spelled() or @hint is not none { return }
-  @hint = @game.best_swap()
-  @was_hinted = true
-}
+pub fn show_hint() { @game.show_hint() }
 
 pub fn begin(chosen: Puzzle) {
   show_in_address(chosen)
   @game = Game(chosen)
   @motion = at_the_marks
-  @hint = none
-  @was_hinted = false
 }
 
 pub fn restart() { begin(copy @game.puzzle) }

@@ -11,15 +11,6 @@ pub table stars_for(over_par: Int, was_hinted: Bool) -> Stars {
   _     | _     => 1
 }
 
-pub proof fn stars_are_as_promised(over_par: Size, was_hinted: Bool) {
-  spec earned = stars_for(over_par, was_hinted)
-  claim (earned == 3) == (over_par == 0 and not was_hinted)
-  claim (earned >= 2) == (over_par <= 2)
-
-  // A round with no stars counts as not won.
-  claim earned >= 1
-}
-
 // These are kept by title, so that rounds can be added or reordered.
 pub data Scores { best: Map<Text, Stars> = Map() }
 Scores is Json

@@ -38,6 +38,17 @@ test "a hint costs the third star, until the round is restarted" {
   expect tab.count(css(".prize .earned")) == 3
 }
 
+test "a hint still costs the third star after a swap and an undo, which cost nothing themselves" {
+  (keys, stars) = each(("h space u", 2), ("space h u", 2), ("space u", 3))
+  tab = open_paused()
+  for key in keys.split(' ') { tab.press(key) }
+  expect in_row(tab) == "LEMON" and tab.count(css(".hinted")) == 0
+  expect saved_stars(tab) == [0, 0, 0]
+  swap(tab, "LM")
+  wait(2s)
+  expect tab.count(css(".prize .earned")) == stars and saved_stars(tab) == [stars, 0, 0]
+}
+
 test "two swaps over par earn two stars, and a better win later raises just that round's" {
   tab = open_paused()
   for pair in ["EM", "ME", "LM"] { swap(tab, pair) }
