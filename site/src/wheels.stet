@@ -66,3 +66,16 @@ pub proof fn home_once_a_lap(wheels: Wheels, step: Size) {
   require step < wheels.lap()
   claim wheels.are_home(step) == (step == 0)
 }
+
+// The letters beside the split meet at the marks, and only there. At each step, each wheel brings
+// round the next place outward, and starts again after its last.
+pub proof fn pairs_come_in_order(wheels: Wheels, step: Size) {
+  require step < wheels.lap()
+
+  spec first = Pair { left: wheels.left - 1, right: wheels.left }
+  spec now = wheels.pair_at(step)
+  spec next = wheels.pair_at(step + 1)
+  claim (now == first) == wheels.are_home(step)
+  claim next.left == if now.left == 0 { first.left } else { now.left - 1 }
+  claim next.right == if now.right == wheels.size() - 1 { first.right } else { now.right + 1 }
+}
