@@ -15,6 +15,9 @@ import ./rounds
 import ./saved
 import ./word_row { WordRow }
 
+// Only a swap can earn stars, whatever handlers and tasks the page has.
+claim never uses saved.record except [play.swap]
+
 view Page() {
   <div class="page" on.keydown={commands.press_key(event)}>
     <header>

@@ -25,6 +25,14 @@ test "a round can be chosen while the last is heading home, and that win still c
   expect tab.count(css(`li:first-child [fill="rgb(244 103 95)"]`)) == 1
 }
 
+test "choosing the round that was just won starts it again" {
+  tab = open_paused()
+  swap(tab, "LM")
+  tab.click("Rounds")
+  tab.click(css(".round[aria-current=true]"))
+  expect in_row(tab) == "LEMON" and tally(tab) == "0 1 3/5"
+}
+
 test "two tabs add to the same scores, and a worse win takes nothing away" {
   (first, second) = (open_paused(), open_paused())
   second.click("Hint")

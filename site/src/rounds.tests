@@ -7,6 +7,17 @@ const pars = [1, 2, 4, 5, 3, 3, 2, 2, 3, 4, 5, 5]
 expect built_in.map(it => it.par) == pars
 expect built_in.map(it => it.start.size) == [5, 5, 5, 5, 6, 6, 7, 7, 7, 7, 8, 8]
 
+test "a visit starts at the first round with no stars, or at the very first if all have some" {
+  var so_far = Scores {}
+  so_far.record("teardrop into predator", 3)
+  for unplayed in built_in[..11] {
+    expect first_to_play(so_far).title == unplayed.title
+    so_far.record(unplayed.title, 1)
+  }
+
+  expect first_to_play(so_far).title == "lemon into melon"
+}
+
 fn top_color(parts: Drawing) -> Text {
   color = parts[parts.size - 1].color
   "rgb({color / 65536} {color / 256 % 256} {color % 256})"
