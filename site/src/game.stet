@@ -122,7 +122,6 @@ pub fn Game.spin_home(edit self) -> Size {
   var steps = 0
   while not @is_won() {
     decreases @steps_from_home()
-    invariant identical(self, Game { ..old self, step: @step })
     invariant steps >= 0 and steps + @steps_from_home() == old @steps_from_home()
 
     @turn()

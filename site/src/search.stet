@@ -47,6 +47,7 @@ pub fn shortest_route(wheels: Wheels, start: Letters, target: Letters) -> Route?
     }
   }
 
+  // That goes for routes of any length.
   claim if result is none {
     every long: LongRoute { followed(wheels, start, long.steps) != target }
   }

@@ -8,9 +8,6 @@ proof fn there_is_a_way_on(split: Wheels, start: Letters, swaps: [Size], solutio
   }
 
   retracing_leads_back(split, start, swaps, solution)
-  spec long = LongRoute { steps: retraced(swaps) + solution }
-  prove followed(split, followed(split, start, swaps), long.steps)
-    == followed(split, start, solution)
 }
 
 spec fn retraced(swaps: [Size]) -> [Size] {
@@ -53,6 +50,7 @@ proof fn rest_is_shortest(split: Wheels, letters: Letters, target: Letters, rout
   prove every other: Route {
     if other.size < route.size - 1 { followed(split, after, other) != target }
   } by {
+    // Put the first swap in front of it.
     first_then_the_rest(split, letters, route[0], other)
   }
 }
@@ -104,5 +102,5 @@ proof fn fraction_is_in_range(part: Int, whole: Int) {
 
 proof fn fractions_keep_order(one: Int, other: Int, whole: Int) {
   require 1 <= whole <= wheels.most_letters and -whole <= one <= whole and -whole <= other <= whole
-  claim (F64(one) / F64(whole) < F64(other) / F64(whole)) == (one < other) by { cases whole }
+  claim (F64(one) / F64(whole) < F64(other) / F64(whole)) == (one < other)
 }

@@ -27,9 +27,11 @@ proof fn finishes(split: Wheels, start: Letters, target: Letters, route: Route, 
   spec place = unsettled - 1
   is_among_the_unsettled(letters, target, unsettled)
   if place == 0 {
+    // One place can't be wrong by itself.
     prove letters == target
   } else if letters[..unsettled].find(target[place]) is some(from) {
     if from == 0 {
+      // The lone wheel already holds the letter that belongs there.
       lone_letter_trades(split, start, route, place)
       finishes(split, start, target, route + [place - 1], place)
     } else {
@@ -55,7 +57,5 @@ proof fn is_among_the_unsettled(letters: [u8], target: [u8], unsettled: Int) {
   claim letters[..unsettled].has(target[unsettled - 1])
 
   spec wanted = target[unsettled - 1]
-  permutation_count_of(letters, target, wanted)
   count_of_concat(letters[..unsettled], letters[unsettled..], wanted)
-  count_of_concat(target[..unsettled], target[unsettled..], wanted)
 }

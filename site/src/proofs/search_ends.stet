@@ -37,7 +37,7 @@ proof fn few_arrangements(start: Letters, seen: Set<Letters>) {
   claim seen.size <= most_arrangements
 
   spec all = seen.keys()
-  prove numbers_with(start.size) <= most_arrangements by { cases start.size }
+  prove numbers_with(start.size) <= most_arrangements
   prove every i in 0..all.size {
     every j in 0..i { as_number(start, all[i]) != as_number(start, all[j]) }
   } by {
