@@ -25,24 +25,45 @@ These are proved, for all words and any sequence of moves:
 
 | Rule | Where, in site/src |
 |-|-|
-| A swap never adds, loses or changes a letter. It trades one from each wheel, and leaves the rest. | wheels.stet |
+| A swap never adds, loses or changes a letter. It trades the two that meet, and leaves the other letters and the wheels alone. | wheels.stet, game.stet |
+| The letters beside the split meet at the marks, and each step brings round the next place outward on each wheel. | wheels.stet |
+| A turn moves the wheels one step, ahead or back. A won game's wheels don't move. | game.stet |
+| Undo takes back just the last swap, and winds the wheels to where it was made. Neither it nor a swap can change a spelled word. | game.stet |
 | The letters in a game are always the first word's, moved by just the swaps that were counted. | game.stet |
-| Par is the fewest swaps that reach the target, over any number of laps, and no win takes fewer. | search.stet, puzzle.stet, game.stet |
-| Every puzzle that can be played has a solution. | puzzle.stet |
+| A game is won exactly when the target is spelled and both wheels are at their marks. Spinning a spelled word home wins it, by the end of that lap. | game.stet |
+| Par is the fewest swaps that reach the target on the puzzle's wheels, over any number of laps, and no win takes fewer. | search.stet, puzzle.stet, game.stet |
+| Every puzzle that can be played has a solution, and no more even split of its word has one. | puzzle.stet |
+| Any two different anagrams of 3 to 8 letters from A to Z are accepted, and nothing else is. The reason for a refusal is true. | puzzle.stet |
 | The search comes back empty only if there's no solution on those wheels. | search.stet |
-| A game is won exactly when the target is spelled and both wheels are at their marks. | game.stet |
-| Recording a win never lowers the stars of any round. | scores.stet |
+| Until the word is spelled there's always a hint, and its swap leaves the word exactly one swap nearer. | game.stet |
+| The picture's progress is from -1 to 1, and is higher exactly when more letters are right. It's 0 with as many right as at the start, and 1 just when the word is spelled. | game.stet |
+| A win earns the stars that are described above. No swap, undo or turn makes up for a hint. | game.stet |
+| Recording a win keeps the better of that round's stars, and adds, removes or changes no other round's. | scores.stet |
 
-Being anagrams isn't always enough for a solution. On wheels of two and four, half of the pairs
-never meet, so a word is split as evenly as a solution allows, which may be one and five. The
-built-in pairs are searched during the build, and one with no solution stops it.
+Being anagrams isn't enough for a solution on every pair of wheels. On two and four, or four and
+two, half of the pairs never meet, so six letters may be split one and five. The built-in pairs are
+searched during the build, and one with no solution stops it.
+
+Where the proofs stop:
+
+- They cover the rules' files, and not the page that calls them and draws their answers.
+- Making a puzzle, the search, finding a hint and spinning home are proved to end without a panic,
+  though not how soon. The other rules are about calls that return.
+- Words are judged after Stet's `trim` and `upper_ascii`. The proof covers which kind of refusal is
+  given, and not the sentence that's shown for it.
+
+The compiler checks that no handler or task calls `saved.record`, which saves stars, except by way of
+a swap. Saved scores are checked as they're read, and ignored if they make no sense.
 
 These are only tested:
 
-- That the search ends, that real anagrams are accepted, and that hints lead along a shortest way.
-- The order in which the pairs meet, and that the pair which is swapped is the one drawn in the gate.
-- How many stars a win earns, and that later rounds have longer words.
-- All that the page shows and does: the pictures, the timing, the keys, saving, links and the layout.
+- That each key and button makes its move, and that the page shows the game as it stands. play.tests
+  compares it with a plain model, on drawn keys.
+- That a win's stars are saved under its own round, and which round a visit starts at.
+- That the pair which is swapped is the one drawn in the gate, that the wheels glide the right way,
+  and that the tiles have room on every split.
+- That the smaller wheel is on the left if it can be, and that later rounds have longer words.
+- The rest of what the page shows and does: the pictures, the timing, links and the layout.
 
 Sound is played in some tests, but nothing checks how it sounds. Stet's pages are experimental, and
 this one has been tried only in Chromium.
@@ -54,9 +75,9 @@ this one has been tried only in Chromium.
     stet test --thorough --scripts    # some of the tests need Chromium
     stet release                      # writes the site to site/dist
 
-Read wheels, search, puzzle and game first, which are the rules. play.stet has the page's state, and
-app.stet puts its views together. The pictures are in art/, and outline.stet and morph.stet blend
-them. A new round takes two drawings and a line in rounds.stet.
+Read wheels, search, puzzle and game first, which are the rules. Their longer lemmas are in proofs/.
+play.stet has the page's state, and app.stet puts its views together. The pictures are in art/, and
+outline.stet and morph.stet blend them. A new round takes two drawings and a line in rounds.stet.
 
 The page uses Stet's look, icons, dialog, toasts, tooltips and shortcuts. It has nothing that the
 other ready-made parts would fit.
