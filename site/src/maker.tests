@@ -59,3 +59,10 @@ test "the shortest words can be won without the wheels moving" {
   tab.click("See all the rounds")
   expect tab.is_visible("You have 0 of 36 stars.")
 }
+
+test "your own words can be sent to a friend even if they're also a built-in round" {
+  tab = open_paused()
+  tab.click("Your own words")
+  submit(tab, "earth", "heart")
+  expect in_row(open_tab(tab.address(), browser: "friend")) == "EARTH"
+}
