@@ -15,7 +15,7 @@ teardrop into a predator. There are twelve rounds, from five letters up to eight
   A swap that's undone doesn't count. Your browser keeps your best, and every round is open.
 - Once the word is right, the wheels spin home by themselves.
 - **Your own words** takes two anagrams of 3 to 8 letters, which needn't be in a dictionary. They go
-  in the page's address, so you can send it to a friend.
+  in the page's address until you choose another round, so you can send it to a friend.
 
 Outside a dialog, Space always presses the big button. Enter presses whichever has the focus.
 

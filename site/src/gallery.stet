@@ -24,7 +24,7 @@ view RoundCard(round: Round) {
 
   fn choose() {
     // Choosing the round that's under way goes back to it, and doesn't lose its swaps.
-    if not @is_current or play.game.is_spelled() { play.begin(round.puzzle()) }
+    if not @is_current or play.game.is_spelled() { play.begin_round(round) }
     panels.close()
   }
 

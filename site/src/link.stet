@@ -1,7 +1,6 @@
 // A player's own words are kept in the page's address, so that they can be shared.
 import router
 import ./puzzle { Puzzle, word }
-import ./rounds { position_of }
 
 // This fails if the address has words that can't be played.
 pub fn linked_puzzle() -> Puzzle? {
@@ -9,9 +8,9 @@ pub fn linked_puzzle() -> Puzzle? {
 }
 
 pub fn show_in_address(played: Puzzle) {
-  if position_of(played) is none {
-    router.replace("?turn={word(played.start)}&into={word(played.target)}")
-  } else if router.query("turn") is not none {
-    router.replace("?")
-  }
+  router.replace("?turn={word(played.start)}&into={word(played.target)}")
+}
+
+pub fn clear_address() {
+  if router.query("turn") is not none { router.replace("?") }
 }

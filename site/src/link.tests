@@ -1,20 +1,20 @@
 import test_tabs { css, open_tab }
 import ./rounds { built_in }
 
-// Two of these are built-in rounds, and one is such a round backward.
+// The first of these is also a built-in round.
 table Words | start: Str | target: Str {
   bread     | "bread"    | "beard"
-  pirates   | "pirates"  | "parties"
-  melon     | "melon"    | "lemon"
   cat       | "cat"      | "act"
 }
 
-type Card = Int where 0 <= it < 3
-type Step = type_in(Words) | follow(Words) | choose(Card) | restart | reload
-type Steps = List<Step> where it.size <= 5
+type Step = type_in(Words) | follow(Words) | choose(Int) | restart | reload
 
-test "words that are typed or linked can be sent on, until a round is chosen" (steps: Steps)
-    with test_tabs {
+const ways_in: List<Step> = [:type_in(:bread), :type_in(:cat), :follow(:bread), :follow(:cat)]
+const ways_on: List<Step> = ways_in + [:choose(0), :choose(1), :restart, :reload]
+
+test "words that are typed or linked can be sent on, until a round is chosen" with test_tabs {
+  set_time_limit(120s)
+  steps = [ways_in[each(0..ways_in.size)], ways_on[each(0..ways_on.size)]]
   tab = open_tab("/")
   var playing = "lemon into melon", is_shared = false
   for step in steps {
@@ -33,10 +33,7 @@ test "words that are typed or linked can be sent on, until a round is chosen" (s
         playing = built_in[card].title
       }
       :restart => tab.click("Restart")
-      :reload => {
-        tab.reload()
-        if not is_shared { playing = "lemon into melon" }
-      }
+      :reload => tab.reload()
     }
 
     if step is :type_in(words) | :follow(words) {

@@ -15,7 +15,7 @@ pub view Maker() {
       return
     }
 
-    play.begin(made)
+    play.begin_own_words(made)
     panels.close()
   }
 

@@ -1,11 +1,11 @@
 // The game on the screen, and all that a player can do to it.
 import widgets/toasts
 import ./game { Game }
-import ./link { linked_puzzle, show_in_address }
+import ./link { clear_address, linked_puzzle, show_in_address }
 import ./motion { Flight, Motion }
 import ./panels
 import ./puzzle { Puzzle }
-import ./rounds
+import ./rounds { Round }
 import ./saved
 import ./sound
 
@@ -66,8 +66,17 @@ pub fn toggle_pause() {
 
 pub fn show_hint() { @game.show_hint() }
 
-pub fn begin(chosen: Puzzle) {
-  show_in_address(chosen)
+pub fn begin_round(round: Round) {
+  clear_address()
+  begin(round.puzzle())
+}
+
+pub fn begin_own_words(words: Puzzle) {
+  show_in_address(words)
+  begin(words)
+}
+
+fn begin(chosen: Puzzle) {
   @game = Game(chosen)
   @motion = at_the_marks
 }
@@ -75,7 +84,7 @@ pub fn begin(chosen: Puzzle) {
 pub fn restart() { begin(copy @game.puzzle) }
 
 pub fn next_round() {
-  if @following is some(round) { begin(round.puzzle()) } else { panels.open(:rounds) }
+  if @following is some(round) { begin_round(round) } else { panels.open(:rounds) }
 }
 
 task follow_link {
@@ -88,7 +97,7 @@ task follow_link {
     return
   }
 
-  if linked is some(found) { begin(found) }
+  if linked is some(found) { begin_own_words(found) }
 }
 
 task celebrate {
