@@ -106,3 +106,31 @@ test "two seconds after several undos, the pair to swap is back at the gate" {
   wait(2s)
   expect meeting(tab) == "TP" and at_the_gate(tab) == "TP"
 }
+
+test "however many moves are made at once, the drawing catches up in two seconds" {
+  set_time_limit(120s)
+  words = each("turn=teardrop&into=predator", "turn=lemons&into=melons")
+  (earlier_keys, keys) = each(
+    ("left space", "u"),
+    ("right right space", "u"),
+    ("left space", "u left"),
+    ("space", "right right right"),
+    ("space", "left left left"),
+    ("left space", "u space"),
+  )
+  tab = open_paused("/?{words}")
+  tab.set_frame_rate(20)
+  if each(false, true) { tab.press("p") }
+  for burst in [earlier_keys, keys] {
+    for _ in 0..9 {
+      for key in burst.split(' ') { tab.press(key) }
+    }
+  }
+
+  // Whirling wheels could pass the right place by chance, so this looks more than once.
+  wait(2s)
+  for _ in 0..3 {
+    expect at_the_gate(tab) == meeting(tab)
+    wait(300ms)
+  }
+}
