@@ -13,7 +13,7 @@ test "after a jump, the wheels glide from where they were and come to rest exact
   before = motion.offset()
   motion.glide(jump)
   expect (F64(jump) + motion.offset() - before).abs() < 0.000001
-  for _ in 0..150 { motion.settle(0.016) }
+  for _ in 0..150 { motion.settle(0.016, 15) }
   expect motion.is_settled() and motion.offset() == 0.0
 }
 

@@ -120,7 +120,7 @@ task animate {
 }
 
 fn advance(seconds: F64) {
-  @motion.settle(seconds)
+  @motion.settle(seconds, @game.puzzle.wheels.lap())
   if @is_driven and @motion.drive(seconds, saved.preferences.pace.seconds_a_step) { @game.turn() }
 
   // There's nothing left to decide, so the rest of the lap goes by quickly.
