@@ -91,3 +91,13 @@ test "a double click on Next round doesn't make a swap" {
   tab.double_click("Next round")
   expect in_row(tab) == "BREAD"
 }
+
+test "holding Space on See all the rounds leaves the list open" {
+  tab = open_paused("/?turn=cat&into=act")
+  tab.press("space")
+  wait(1s)
+  tab.key_down("space")
+  tab.key_repeat("space")
+  tab.key_up("space")
+  expect tab.is_visible(css(".gallery"))
+}
