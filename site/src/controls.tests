@@ -101,3 +101,38 @@ test "holding Space on See all the rounds leaves the list open" {
   tab.key_up("space")
   expect tab.is_visible(css(".gallery"))
 }
+
+// What the page shows after a key, in a browser of its own.
+fn screen_after(key: Str, on_button: Str, is_won: Bool, repeats: Int) -> Text {
+  tab = open_tab("/?turn=tea&into=ate", browser: "{repeats} repeats")
+  tab.click("Mute")
+  for earlier in ["p", "space", "right"] { tab.press(earlier) }
+  if is_won { tab.press("space") }
+  wait(1.5s)
+  expect tab.is_visible(css(".prize")) == is_won
+
+  tab.focus(on_button)
+  tab.key_down(key)
+  for _ in 0..repeats { tab.key_repeat(key) }
+  tab.key_up(key)
+  tab.screen()
+}
+
+test "holding any key but an arrow does just what one press does" {
+  big = css(".big")
+  (key, button) = each(
+    ("space", big),
+    ("space", "Rounds"),
+    ("enter", big),
+    ("enter", "Pause"),
+    ("enter", "Rounds"),
+    ("enter", "Your own words"),
+    ("enter", "How to play"),
+    ("p", big),
+    ("u", big),
+    ("r", big),
+    ("h", big),
+  )
+  is_won = each(false, true)
+  expect screen_after(key, button, is_won, 3) == screen_after(key, button, is_won, 0)
+}
