@@ -136,3 +136,12 @@ test "holding any key but an arrow does just what one press does" {
   is_won = each(false, true)
   expect screen_after(key, button, is_won, 3) == screen_after(key, button, is_won, 0)
 }
+
+test "a hint doesn't read as advice to swap another pair that has the same letters" {
+  tab = open_paused("/?turn=raptor&into=parrot")
+  swap(tab, "RT")
+  tab.click("Hint")
+  expect tab.texts(css(".word .hinted")) == ["T", "R"] and tab.count(css(".meeting.hinted")) == 1
+  expect tab.is_visible("Swap T and R")
+  expect status(tab) == "This is another T and R. Wait for the blue pair."
+}
