@@ -145,3 +145,28 @@ test "a hint doesn't read as advice to swap another pair that has the same lette
   expect tab.is_visible("Swap T and R")
   expect status(tab) == "This is another T and R. Wait for the blue pair."
 }
+
+test "a player who goes by the hints' words, and sees no colors, wins in par" {
+  (start, target, par) = each(
+    ("rescue", "secure", 3),
+    ("raptor", "parrot", 3),
+    ("present", "serpent", 3),
+    ("terrain", "trainer", 4),
+    ("stressed", "desserts", 5),
+    ("teardrop", "predator", 5),
+    ("aaabbbbb", "bbbbbaaa", 3),
+  )
+  (tab, arrow) = (open_paused("/?turn={start}&into={target}"), each("right", "left"))
+  for _ in 0..par {
+    tab.press("h")
+    for _ in 0..15 {
+      offer = tab.name_of(css(".big"))
+      if status(tab).replace("the blue ", "").starts_with(offer) { break }
+      tab.press(arrow)
+    }
+
+    tab.press("space")
+  }
+
+  expect in_row(tab) == target.upper_ascii()
+}
