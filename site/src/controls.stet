@@ -82,15 +82,22 @@ fn advice() -> Text {
   }
 
   if play.game.is_spelled() { return "That spells {target}!" }
-  if play.game.hint is some(pair) {
-    return "Swap the blue {letters_at(pair, "and")} when they meet."
-  }
-
+  if play.game.hint is some(pair) { return advice_for_hint(pair) }
   if play.is_paused {
     return "The wheels are paused. Turn them by hand, and take your time."
   }
 
   "Spell {target}. Each press trades the two letters where the wheels touch."
+}
+
+// With repeated letters, another pair may read just like the hint's, and differ only in color.
+fn advice_for_hint(hinted: Pair) -> Text {
+  (letters, meeting) = (letters_at(hinted, "and"), play.game.meeting())
+  if meeting != hinted and letters_at(meeting, "and") == letters {
+    return "This is another {letters}. Wait for the blue pair."
+  }
+
+  "Swap the blue {letters} when they meet."
 }
 
 fn verdict() -> Text {
