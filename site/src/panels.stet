@@ -15,7 +15,12 @@ pub fn open(panel: Panel) { @current = panel }
 pub fn close() { @current = none }
 
 pub view PanelFrame(panel: Panel, children: view()) {
-  <dialog.Dialog class="panel-{panel.name}" aria-label={panel.title} on.close={close()} on.keydown={ignore_held_space(event)}>
+  <dialog.Dialog
+    class="panel-{panel.name}"
+    aria-label={panel.title}
+    on.close={close()}
+    on.keydown={ignore_held_space(event)}
+  >
     <header>
       <h2>{panel.title}</h2>
       <button type="button" class="ghost icon" aria-label="Close" on.click={close()}>
