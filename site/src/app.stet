@@ -4,6 +4,7 @@ import widgets/tooltips
 import ./commands
 import ./controls { Controls }
 import ./gallery { Gallery }
+import ./game { Game }
 import ./help { Help }
 import ./machine { Machine }
 import ./maker { Maker }
@@ -13,10 +14,15 @@ import ./play
 import ./puzzle { word }
 import ./rounds
 import ./saved
+import ./scores { Scores }
 import ./word_row { WordRow }
 
 // Only a swap can earn stars, whatever handlers and tasks the page has.
 claim never uses saved.record except [play.swap]
+claim never uses Scores.record except [Game.record_win]
+
+// Nothing else can overwrite or erase what's saved.
+claim never uses Storage.set except [saved.record, saved.set_pace, saved.toggle_sound]
 
 view Page() {
   <div class="page" on.keydown={commands.press_key(event)}>

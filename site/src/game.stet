@@ -1,6 +1,6 @@
 // One attempt at a puzzle.
 import ./puzzle { Puzzle }
-import ./scores { Stars, stars_for }
+import ./scores { Scores, Stars, stars_for }
 import ./search { LongRoute, Route, followed, is_swaps_away, shortest_route }
 import ./wheels { Letters, Pair, Wheels, home_once_a_lap }
 
@@ -79,6 +79,25 @@ pub fn Game.stars(self) -> Stars {
   claim result >= 1
 
   stars_for(@over_par(), @was_hinted)
+}
+
+// A spelled word is sure to win, so it counts even if the player leaves before the wheels are home.
+pub fn Game.record_win(self, edit earned: Scores) {
+  spec title = @puzzle.title()
+
+  // An unfinished word never earns a star.
+  claim if not @is_spelled() { identical(earned, old earned) }
+
+  // A win's stars go to its own round, unless that has more, and to no other.
+  claim if @is_spelled() {
+    earned.stars(title) == max(@stars(), (old earned).stars(title))
+  }
+
+  claim every other: Text {
+    other == title or earned.best.get(other) == (old earned).best.get(other)
+  }
+
+  if @is_spelled() { earned.record(@puzzle.title(), @stars()) }
 }
 
 // Whether one step comes straight after another, going round the lap.

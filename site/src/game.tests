@@ -77,6 +77,18 @@ test "progress is -1 with no letter right, unless none was right at the start" {
   expect game.letters == "ONMLE".bytes and game.progress() == progress
 }
 
+test "a game is recorded only once its word is spelled" {
+  var game = lemon(), earned = Scores {}
+  game.swap()
+  game.record_win(edit earned)
+  expect earned.best.is_empty()
+  game.undo()
+  game.turn_by(3)
+  game.swap()
+  game.record_win(edit earned)
+  expect earned.best.size == 1 and earned.stars("lemon into melon") == 3
+}
+
 type Move = turn | turn_back | swap | undo | hint
 
 test "from any muddle, following the hints spells the target" (moves: List<Move>) {

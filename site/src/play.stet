@@ -33,9 +33,7 @@ pub fn swap() {
   sound.swapped(right_before, @game.right_count())
   if @game.is_spelled() {
     @motion.glide(0)
-
-    // The win is certain now, so it counts even if the player leaves before the wheels are home.
-    saved.record(@game.puzzle.title(), @stars)
+    saved.record(@game)
   }
 }
 

@@ -1,7 +1,8 @@
 // What the browser remembers between visits.
 import storage
+import ./game { Game }
 import ./preferences { Pace, Preferences }
-import ./scores { Scores, Stars }
+import ./scores { Scores }
 
 live scores_slot = storage.slot("lemon-into-melon.scores", Scores {})
 live preferences_slot = storage.slot("lemon-into-melon.preferences", Preferences {})
@@ -9,7 +10,7 @@ live preferences_slot = storage.slot("lemon-into-melon.preferences", Preferences
 pub live scores = @scores_slot.value
 pub live preferences = @preferences_slot.value
 
-pub fn record(title: Str, stars: Stars) { @scores_slot.change(it => it.record(title, stars)) }
+pub fn record(played: Game) { @scores_slot.change(it => played.record_win(edit it)) }
 
 pub fn set_pace(pace: Pace) { @preferences_slot.change(it => it.pace = pace) }
 
