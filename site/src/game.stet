@@ -107,6 +107,7 @@ spec fn is_next(on: Wheels, earlier: Int, later: Int) -> Bool {
 
 // Turns the wheels on by one letter. Once the game is won, they stay at their marks.
 pub fn Game.turn(edit self) {
+  claim never panics
   claim identical(self, Game { ..old self, step: @step })
   claim if old @is_won() { identical(self, old self) and @is_won() }
   claim if not old @is_won() { is_next(@puzzle.wheels, old @step, @step) }
@@ -115,6 +116,7 @@ pub fn Game.turn(edit self) {
 }
 
 pub fn Game.turn_back(edit self) {
+  claim never panics
   claim identical(self, Game { ..old self, step: @step })
   claim if old @is_won() { identical(self, old self) and @is_won() }
   claim if not old @is_won() { is_next(@puzzle.wheels, @step, old @step) }
@@ -151,6 +153,8 @@ pub fn Game.spin_home(edit self) -> Size {
 }
 
 pub fn Game.swap(edit self) {
+  claim never panics
+
   // A stray press can't spoil a word that's on its way home.
   claim if old @is_spelled() {
     identical(self, old self)
@@ -173,6 +177,7 @@ pub fn Game.swap(edit self) {
 
 // Winds the wheels back to the last swap, and takes it back.
 pub fn Game.undo(edit self) {
+  claim never panics
   claim identical(@puzzle, old @puzzle) and @was_hinted == old @was_hinted
   claim if old @is_spelled() or old @swaps.is_empty() {
     identical(self, old self)
@@ -204,6 +209,7 @@ spec fn is_best_swap(played: Puzzle, letters: Letters, pair: Pair) -> Bool {
 }
 
 pub fn Game.show_hint(edit self) {
+  claim never panics
   claim identical(@puzzle, old @puzzle) and @step == old @step and @swaps == old @swaps
   claim if old @is_spelled() { identical(self, old self) } else { @hint is not none }
 
