@@ -69,7 +69,8 @@ fn travel(from: Outline, to: Outline) -> F64 {
 fn cut_into(take outline: Outline, count: Int) -> Outline {
   var curves = outline
   while curves.size < count {
-    longest = List.filled_by(curves.size, i => i).max_by(i => rough_length(curves[i])) else break
+    longest = List.filled_by(curves.size, i => i).max_by(i => rough_length(curves[i]))
+      else panic("an empty outline")
     (front, back) = halves(curves[longest])
     curves[longest] = front
     curves.insert(longest + 1, back)
