@@ -5,6 +5,21 @@ where they touch. Spell the word's anagram, and you win when both wheels are bac
 letters come right, the picture changes with them: a lemon into a melon, a raptor into a parrot, a
 teardrop into a predator. There are twelve rounds, from five letters up to eight.
 
+## Questions for the owner
+
+SPEC.md leaves these open. Each says what the page does today.
+
+- **Should an unfinished round be kept?** A reload, a restart or another round drops its swaps without
+  asking. A reload opens the first round that isn't won, unless the address has words.
+- **Should homemade rounds be listed?** Their stars are saved but never shown again, and their words
+  are only in the address. Closing the form drops what was typed in it.
+- **Should a hint still count after a restart?** It doesn't, so a player can follow the hints, and
+  then repeat those swaps for three stars.
+- **Should one damaged score spare the others?** If any saved score makes no sense, all are ignored,
+  and the next win replaces them. The page never writes such a score itself.
+- **Should a spelled word still be at risk on its way home?** It can't be spoiled, and its stars are
+  saved before the wheels reach their marks.
+
 ## How to play
 
 - Press **Swap**, or Space, when the two letters that you want meet. A green letter is in its place,
@@ -38,7 +53,7 @@ These are proved, for all words and any sequence of moves:
 | Until the word is spelled there's always a hint, and its swap leaves the word exactly one swap nearer. | game.stet |
 | The picture's progress is from -1 to 1, and is higher exactly when more letters are right. It's 0 with as many right as at the start, and 1 just when the word is spelled. | game.stet |
 | A win earns the stars that are described above. No swap, undo or turn makes up for a hint. | game.stet |
-| Recording a win keeps the better of that round's stars, and adds, removes or changes no other round's. | scores.stet |
+| Recording a game changes nothing until its word is spelled. Then it keeps the better of the game's stars and those under its title, and adds, removes or changes no other title's. | game.stet, scores.stet |
 
 Being anagrams isn't enough for a solution on every pair of wheels. On two and four, or four and
 two, half of the pairs never meet, so six letters may be split one and five. The built-in pairs are
@@ -48,20 +63,25 @@ Where the proofs stop:
 
 - They cover the rules' files, and not the page that calls them and draws their answers.
 - Making a puzzle, the search, finding a hint and spinning home are proved to end without a panic,
-  though not how soon. The other rules are about calls that return.
-- Words are judged after Stet's `trim` and `upper_ascii`. The proof covers which kind of refusal is
-  given, and not the sentence that's shown for it.
+  though not how soon. A swap, an undo and a turn can't panic either. The other rules are about calls
+  that return.
+- Words are judged after Stet's `trim` and `upper_ascii`. So a pasted no-break space is refused. The
+  proof covers which kind of refusal is given, and not the sentence that's shown for it.
 
 The compiler checks that no handler or task calls `saved.record`, which saves stars, except by way of
-a swap. Saved scores are checked as they're read, and ignored if they make no sense.
+a swap, or `Scores.record` except by way of `Game.record_win`. It also checks that only `saved.record`
+and the two settings write to the browser's storage. Saved scores are checked as they're read.
 
 These are only tested:
 
 - That each key and button makes its move, and that the page shows the game as it stands. play.tests
   compares it with a plain model, on drawn keys.
-- That a win's stars are saved under its own round, and which round a visit starts at.
-- That the pair which is swapped is the one drawn in the gate, that the wheels glide the right way,
-  and that the tiles have room on every split.
+- That the page records each win, that a round's title names both of its words, and which round a
+  visit starts at.
+- That the pair which is swapped is the one drawn in the gate, once the wheels have caught up. After
+  undos or quick turns that takes up to two seconds, and a press meanwhile swaps the button's pair.
+- That the wheels glide the right way, and that the tiles have room on every split.
+- That a hint can be followed by its words alone, and that a held key acts once, unless it's an arrow.
 - That the smaller wheel is on the left if it can be, and that later rounds have longer words.
 - The rest of what the page shows and does: the pictures, the timing, links and the layout.
 
