@@ -35,3 +35,10 @@ pub fn swap(tab: BrowserTab, pair: Str) {
 
   panic("the letters never met")
 }
+
+pub fn choose_round(tab: BrowserTab, title: Str) {
+  tab.click("Rounds")
+  tab.click(css(".round strong", text: title))
+}
+
+pub fn shows_paused(tab: BrowserTab) -> Bool { tab.attribute("Pause", "aria-pressed") == "true" }
