@@ -13,21 +13,50 @@ pub type Game {
   pub readonly step: Size = 0,
   pub readonly swaps: Route = [],
   pub readonly hint: Pair? = none,
-  was_hinted: Bool = false,
+  pub readonly was_hinted: Bool = false,
 }
   claim @step < @puzzle.wheels.lap()
-  claim every step in @swaps { step < @puzzle.wheels.lap() }
+  claim can_be_played(@puzzle, @swaps)
   // The letters are always the first word's, and only the swaps that are counted have moved them.
   claim @letters.size == @puzzle.start.size and is_permutation(@letters, @puzzle.start)
   claim @letters == followed(@puzzle.wheels, @puzzle.start, @swaps)
   // A hint is never shown for free, or left over from before the letters moved.
   claim if @hint is some(pair) { @was_hinted and is_best_swap(@puzzle, @letters, pair) }
 
+// Each swap is at a step of the lap, and none comes after the word is spelled.
+pub spec fn can_be_played(played: Puzzle, swaps: [Size]) -> Bool {
+  every i, step in swaps {
+    step < played.wheels.lap()
+      and followed(played.wheels, played.start, swaps[..i]) != played.target
+  }
+}
+
 pub fn Game.new(puzzle: Puzzle) -> Game {
   claim identical(result.puzzle, puzzle) and result.step == 0 and result.swaps.is_empty()
   claim not result.was_hinted
 
   Game { puzzle, letters: puzzle.start }
+}
+
+// Makes these swaps again, and leaves the wheels where the last one was made.
+pub fn Game.replayed(puzzle: Puzzle, swaps: Route, was_hinted: Bool) -> Game? {
+  claim never panics
+  claim (result is not none) == can_be_played(puzzle, swaps)
+  claim if result is some(game) {
+    identical(game.puzzle, puzzle)
+      and game.swaps == swaps
+      and game.was_hinted == was_hinted
+      and game.step == (swaps.last() else 0)
+  }
+
+  var game = Game { puzzle, letters: puzzle.start, was_hinted }
+  for step in swaps {
+    if step >= puzzle.wheels.lap() or game.is_spelled() { return none }
+    game.step = step
+    game.swap()
+  }
+
+  game
 }
 
 pub fn Game.meeting(self) -> Pair { @puzzle.wheels.pair_at(@step) }

@@ -1,0 +1,31 @@
+fn lemon() -> Puzzle { Puzzle.between("lemon", "melon") }
+
+fn lemon_after(swaps: Route) -> KeptRound {
+  KeptRound { start: "lemon", target: "melon", swaps, was_hinted: true }
+}
+
+test "a kept round is resumed where its last swap was made, and is kept as it was" {
+  round = lemon_after([2, 1])
+  back = round.resumed(lemon()) else panic("it wasn't resumed")
+  expect back.letters == "ONMLE".bytes and back.step == 1 and back.was_hinted
+  expect to_keep(back, none) == round and round.puzzle() == lemon()
+}
+
+test "a round isn't resumed with a step outside the lap, or once its word has been spelled" {
+  expect lemon_after([5]).resumed(lemon()) is not none
+  expect lemon_after([6]).resumed(lemon()) is none
+  expect lemon_after([3]).resumed(lemon()) is none
+  expect lemon_after([3, 0]).resumed(lemon()) is none
+}
+
+test "a round belongs to both of its words, in their order" {
+  (start, target) = each(("lemon", "nolem"), ("nolem", "melon"), ("melon", "lemon"))
+  expect lemon_after([0]).resumed(Puzzle.between(start, target)) is none
+}
+
+test "a spelled word clears just its own round" {
+  spelled = Game.replayed(lemon(), [3], false) else panic("it wasn't replayed")
+  other = KeptRound { ..lemon_after([0]), target: "nolem" }
+  expect to_keep(spelled, lemon_after([0])) is none and to_keep(spelled, none) is none
+  expect to_keep(spelled, other) == other
+}
