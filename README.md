@@ -9,16 +9,8 @@ teardrop into a predator. There are twelve rounds, from five letters up to eight
 
 SPEC.md leaves these open. Each says what the page does today.
 
-- **Should an unfinished round be kept?** A reload, a restart or another round drops its swaps without
-  asking. A reload opens the first round that isn't won, unless the address has words.
-- **Should homemade rounds be listed?** Their stars are saved but never shown again, and their words
-  are only in the address. Closing the form drops what was typed in it.
-- **Should a hint still count after a restart?** It doesn't, so a player can follow the hints, and
-  then repeat those swaps for three stars.
 - **Should one damaged score spare the others?** If any saved score makes no sense, all are ignored,
   and the next win replaces them. The page never writes such a score itself.
-- **Should a spelled word still be at risk on its way home?** It can't be spoiled, and its stars are
-  saved before the wheels reach their marks.
 
 ## How to play
 
@@ -27,12 +19,32 @@ SPEC.md leaves these open. Each says what the page does today.
 - There's no clock, and you may take any number of laps. Pause (P), turn the wheels by hand (← and
   →), undo (U), restart (R) or ask for a hint (H). The speed is under **How to play**.
 - Par without a hint earns three stars, up to two swaps over earns two, and any other win earns one.
-  A swap that's undone doesn't count. Your browser keeps your best, and every round is open.
-- Once the word is right, the wheels spin home by themselves.
+  A swap that's undone doesn't count, and Restart forgets a hint. Every round is open.
+- Once the word is right, it can't be spoiled, and its stars are saved at once. The wheels then spin
+  home by themselves.
 - **Your own words** takes two anagrams of 3 to 8 letters, which needn't be in a dictionary. They go
-  in the page's address until you choose another round, so you can send it to a friend.
+  in the page's address until you choose another round, so you can send it to a friend. Homemade
+  rounds aren't listed under **Rounds**, and closing the form drops what was typed in it.
 
 Outside a dialog, Space always presses the big button. Enter presses whichever has the focus.
+
+## What the browser keeps
+
+It keeps your settings, your best stars for each round, and one unfinished round. That's the last
+that was begun, or changed by a swap, an undo or a hint, in any tab. Turning the wheels isn't a change.
+
+- It comes back with its letters, its swaps, which can still be undone, and whether a hint was used,
+  though the hint isn't shown again. With swaps, it's paused where the last one was made. With none, it
+  starts at the marks as usual.
+- A link to the same pair opens it, as does an address with no playable words. Homemade words, which
+  are any that aren't a built-in round, then return to the address.
+- A link to another pair begins that one, and so does reloading a tab that has one in its address.
+- Restart or another round replaces it, without asking. Spelling its word clears it, and winning a
+  round of other words in another tab doesn't.
+- With nothing kept, a visit starts at the first round that isn't won, unless the address has words.
+- A kept round that makes no sense, or is already spelled, is ignored and earns nothing.
+- One tab never changes the game showing in another. If the browser can't save the round, play goes on
+  with no notice.
 
 ## The rules that it keeps
 
@@ -54,6 +66,8 @@ These are proved, for all words and any sequence of moves:
 | The picture's progress is from -1 to 1, and is higher exactly when more letters are right. It's 0 with as many right as at the start, and 1 just when the word is spelled. | game.stet |
 | A win earns the stars that are described above. No swap, undo or turn makes up for a hint. | game.stet |
 | Recording a game changes nothing until its word is spelled. Then it keeps the better of the game's stars and those under its title, and adds, removes or changes no other title's. | game.stet, scores.stet |
+| Whatever the browser held, a round that comes back isn't spelled, and has only letters that its counted swaps reach from the first word. Its wheels are where the last swap was made, or at the marks if there's none. | game.stet, kept.stet |
+| What's kept of any unfinished game gives back its letters, every swap and whether a hint was used, on the same puzzle. A spelled word clears only a kept round of the same words. | kept.stet |
 
 Being anagrams isn't enough for a solution on every pair of wheels. On two and four, or four and
 two, half of the pairs never meet, so six letters may be split one and five. The built-in pairs are
@@ -69,8 +83,8 @@ Where the proofs stop:
   proof covers which kind of refusal is given, and not the sentence that's shown for it.
 
 The compiler checks that no handler or task calls `saved.record`, which saves stars, except by way of
-a swap, or `Scores.record` except by way of `Game.record_win`. It also checks that only `saved.record`
-and the two settings write to the browser's storage. Saved scores are checked as they're read.
+a swap, or `Scores.record` except by way of `Game.record_win`. It also checks that only `saved.record`,
+`saved.keep` and the two settings write to the browser's storage.
 
 These are only tested:
 
@@ -78,6 +92,9 @@ These are only tested:
   compares it with a plain model, on drawn keys.
 - That the page records each win, that a round's title names both of its words, and which round a
   visit starts at.
+- That the page saves the round at each change, reads it back and makes the same puzzle from its
+  words, so that a reload loses no swap or hint. play.tests plays two tabs beside a model of that.
+- That a kept round changes no score, and that play goes on when nothing can be saved.
 - That the pair which is swapped is the one drawn in the gate, once the wheels have caught up. After
   undos or quick turns that takes up to two seconds, and a press meanwhile swaps the button's pair.
 - That the wheels glide the right way, and that the tiles have room on every split.

@@ -22,7 +22,7 @@ claim never uses saved.record except [play.swap]
 claim never uses Scores.record except [Game.record_win]
 
 // Nothing else can overwrite or erase what's saved.
-claim never uses Storage.set except [saved.record, saved.set_pace, saved.toggle_sound]
+claim never uses Storage.set except [saved.record, saved.keep, saved.set_pace, saved.toggle_sound]
 
 view Page() {
   <div class="page" on.keydown={commands.press_key(event)}>

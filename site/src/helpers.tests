@@ -19,8 +19,8 @@ pub fn tally(tab: BrowserTab) -> Text { tab.texts(css(".tally dd")).join(" ") }
 pub fn status(tab: BrowserTab) -> Text { tab.texts(css(".controls [role=status]")).join("") }
 
 // This mutes the page too, since sound moves a test to Chromium, which is much slower.
-pub fn open_paused(address: Str = "/") -> BrowserTab {
-  tab = open_tab(address)
+pub fn open_paused(address: Str = "/", browser: Str = "tab") -> BrowserTab {
+  tab = open_tab(address, browser: browser)
   if tab.is_visible("Mute") { tab.click("Mute") }
   tab.click("Pause")
   tab

@@ -35,12 +35,15 @@ pub fn swap() {
     @motion.glide(0)
     saved.record(@game)
   }
+
+  saved.keep(@game)
 }
 
 pub fn undo() {
   if not @can_undo { return }
   step_before = @game.step
   @game.undo()
+  saved.keep(@game)
   @motion.glide(-(step_before - @game.step).floor_mod(@game.puzzle.wheels.lap()))
   @motion.flight = Flight { pair: @game.meeting() }
 }
@@ -62,7 +65,11 @@ pub fn toggle_pause() {
   @motion.glide(0)
 }
 
-pub fn show_hint() { @game.show_hint() }
+pub fn show_hint() {
+  if @game.is_spelled() or @game.hint is not none { return }
+  @game.show_hint()
+  saved.keep(@game)
+}
 
 pub fn begin_round(round: Round) {
   clear_address()
@@ -77,6 +84,7 @@ pub fn begin_own_words(words: Puzzle) {
 fn begin(chosen: Puzzle) {
   @game = Game(chosen)
   @motion = at_the_marks
+  saved.keep(@game)
 }
 
 pub fn restart() { begin(copy @game.puzzle) }
@@ -85,17 +93,30 @@ pub fn next_round() {
   if @following is some(round) { begin_round(round) } else { panels.open(:rounds) }
 }
 
-task follow_link {
+// The kept round is read only here, so that one tab never changes the game in another.
+task open_linked_or_kept_round {
   linked = linked_puzzle() catch refusal {
     toasts.show(
       "The words in that link can't be played. {refusal.reason}",
       kind: :warning,
       duration: 10s,
     )
-    return
+    none
   }
 
-  if linked is some(found) { begin_own_words(found) }
+  if kept_game(linked) is some(back) {
+    @game = back
+    if not @game.swaps.is_empty() { @is_paused = true }
+    if linked is not none or @position is none { show_in_address(@game.puzzle) }
+  } else if linked is some(found) {
+    begin_own_words(found)
+  }
+}
+
+// This is none if the link is to another pair.
+fn kept_game(linked: Puzzle?) -> Game? {
+  round = try saved.kept_round
+  round.resumed(linked else try round.puzzle())
 }
 
 task celebrate {

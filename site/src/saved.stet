@@ -1,16 +1,23 @@
 // What the browser remembers between visits.
 import storage
 import ./game { Game }
+import ./kept { KeptRound, to_keep }
 import ./preferences { Pace, Preferences }
 import ./scores { Scores }
 
 live scores_slot = storage.slot("lemon-into-melon.scores", Scores {})
 live preferences_slot = storage.slot("lemon-into-melon.preferences", Preferences {})
 
+// This is saved at every swap, so a notice of each failure would get in the way of play.
+live round_slot = storage.slot<KeptRound?>("lemon-into-melon.round", none, shows_notice: false)
+
+pub live kept_round = @round_slot.value
 pub live scores = @scores_slot.value
 pub live preferences = @preferences_slot.value
 
 pub fn record(played: Game) { @scores_slot.change(it => played.record_win(edit it)) }
+
+pub fn keep(played: Game) { @round_slot.change(it => it = to_keep(played, it)) }
 
 pub fn set_pace(pace: Pace) { @preferences_slot.change(it => it.pace = pace) }
 

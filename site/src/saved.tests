@@ -1,9 +1,12 @@
-import test_tabs { css, wait }
+import test_tabs { css, open_blank_tab, wait }
 import ./helpers {
   choose_round, in_row, meeting, on_wheels, open_paused, shows_paused, swap, tally,
 }
 
 with test_tabs
+
+const round_key = "lemon-into-melon.round"
+const scores_key = "lemon-into-melon.scores"
 
 test "a round comes back paused at its last swap, and its swaps can be undone" {
   tab = open_paused()
@@ -54,4 +57,91 @@ test "homemade words return to the address, and a link to another pair replaces 
   tab.visit("/?turn=cat&into=act")
   tab.visit("/?turn=listen&into=silent")
   expect in_row(tab) == "LISTEN" and tally(tab) == "0 5 1/6"
+}
+
+test "a link to the same pair opens the kept round, as does one that's refused" {
+  (link, toasts) = each(("/?turn=LISTEN&into=%20Silent", 0), ("/?turn=apple&into=grape", 1))
+  tab = open_paused("/?turn=listen&into=silent")
+  tab.press("space")
+  tab.visit(link)
+  expect in_row(tab) == "ILSTEN" and tab.address() == "/?turn=listen&into=silent"
+  expect tab.count(css(".toast"), showing: "can't be played") == toasts
+}
+
+test "an undo is kept, and a hint outlasts it and any number of reloads" {
+  tab = open_paused()
+  for key in each(["h", "space", "u"], ["space", "h", "u"]) {
+    tab.press(key)
+    tab.reload()
+  }
+
+  expect in_row(tab) == "LEMON" and tally(tab) == "0 1 3/5"
+  swap(tab, "LM")
+  wait(2s)
+  expect tab.count(css(".prize .earned")) == 2
+}
+
+test "another tab's round stays kept through turns, keys that change nothing, and a win" {
+  first = open_paused()
+  first.press("h")
+  second = open_paused("/?turn=earth&into=heart")
+  second.press("space")
+  for key in ["right", "left", "u", "h"] { first.press(key) }
+  swap(first, "LM")
+  second.reload()
+  expect in_row(first) == "MELON" and in_row(second) == "ERATH"
+}
+
+test "keys on a won round don't clear the same words, begun again in another tab" {
+  first = open_paused("/?turn=lemon&into=melon")
+  swap(first, "LM")
+  second = open_paused("/?turn=lemon&into=melon")
+  second.press("space")
+  for key in ["space", "u", "h"] { first.press(key) }
+  second.reload()
+  expect in_row(second) == "LMEON"
+}
+
+test "a kept round that makes no sense, or is spelled, is ignored and changes no score" {
+  intact = `{"start":"cat","target":"act","swaps":[1],"was_hinted":false}`
+  (part, damage) = each(
+    ("[1]", "[0]"),
+    ("[1]", "[0,1]"),
+    ("[1]", "[3]"),
+    ("[1]", "[-1]"),
+    ("[1]", "[0.5]"),
+    ("[1]", "[99999999999999999999]"),
+    ("act", "dog"),
+    ("act", "cat"),
+    (`,"was_hinted":false`, ""),
+    ("}", ""),
+  )
+  (address, word) = each(("/", "LEMON"), ("/?turn=cat&into=act", "CAT"))
+  earned = `{"best":{"cat into act":2}}`
+  tab = open_blank_tab()
+  tab.store(:local, scores_key, earned)
+  tab.store(:local, round_key, intact)
+  tab.visit(address)
+  expect in_row(tab) == "TAC"
+
+  tab.store(:local, round_key, intact.replace(part, damage))
+  tab.visit(address)
+  wait(2s)
+  expect in_row(tab) == word and tally(tab).starts_with("0 ") and not shows_paused(tab)
+  expect tab.stored(:local, scores_key) == earned
+}
+
+test "if the browser can't save, play goes on just as it does in one that can" {
+  (full, roomy) = (open_paused(), open_paused(browser: "roomy"))
+  full.set_storage_full(true)
+  for tab in [full, roomy] {
+    choose_round(tab, "bread into beard")
+    for key in ["space", "h", "u", "r"] { tab.press(key) }
+    swap(tab, "RA")
+  }
+
+  expect full.screen() == roomy.screen() and full.stored(:local, round_key) is none
+  swap(full, "AE")
+  wait(2s)
+  expect in_row(full) == "BEARD" and full.count(css(".prize .earned")) == 3
 }
