@@ -6,10 +6,10 @@ with test_tabs
 expect [0, 1, 2, 3].map(over => stars_for(over, false)) == [3, 2, 2, 1]
 expect [0, 1, 2, 3].map(over => stars_for(over, true)) == [2, 2, 2, 1]
 
-// The stars that the gallery shows for the first three rounds.
-fn saved_stars(tab: BrowserTab) -> List<Int> {
+// The stars that the gallery shows for the first few rounds.
+fn saved_stars(tab: BrowserTab, rounds: Size = 3) -> List<Int> {
   tab.click("Rounds")
-  earned = [1, 2, 3].map(round => tab.count(css(".gallery li:nth-child({round}) .earned")))
+  earned = List.filled_by(rounds, i => tab.count(css(".gallery li:nth-child({i + 1}) .earned")))
   tab.click("Close")
   earned
 }
@@ -74,4 +74,21 @@ test "saved scores that make no sense are ignored" {
   tab.store(:local, "lemon-into-melon.scores", `{"best":{"lemon into melon":99}}`)
   tab.reload()
   expect in_row(tab) == "LEMON"
+}
+
+fn open_with_scores(text: Str) -> BrowserTab {
+  tab = open_paused()
+  tab.store(:local, "lemon-into-melon.scores", text)
+  tab.reload()
+  tab
+}
+
+test "damaged scores spare the others, and so does the next win" {
+  tab = open_with_scores(
+    `{"best":{"lemon into melon":3,"bread into beard":99,"earth into heart":2,"ocean into canoe":"x"}}`
+  )
+  expect in_row(tab) == "BREAD" and saved_stars(tab, rounds: 4) == [3, 0, 2, 0]
+  for pair in ["RA", "AE"] { swap(tab, pair) }
+  tab.reload()
+  expect in_row(tab) == "OCEAN" and saved_stars(tab, rounds: 4) == [3, 3, 2, 0]
 }
