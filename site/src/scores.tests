@@ -1,5 +1,6 @@
 import test_tabs { BrowserTab, css, wait }
 import ./helpers { in_row, open_paused, status, swap }
+import ./rounds { built_in }
 
 with test_tabs
 
@@ -91,4 +92,47 @@ test "damaged scores spare the others, and so does the next win" {
   for pair in ["RA", "AE"] { swap(tab, pair) }
   tab.reload()
   expect in_row(tab) == "OCEAN" and saved_stars(tab, rounds: 4) == [3, 3, 2, 0]
+}
+
+// What a browser might hold for one round, and the stars that it's worth.
+table Held   | text: Str               | stars: Int {
+  zero       | "0"                     | 0
+  one        | "1"                     | 1
+  three      | "3"                     | 3
+  with_point | "2.0"                   | 2
+  with_power | "2e0"                   | 2
+  too_many   | "4"                     | 0
+  negative   | "-1"                    | 0
+  fraction   | "2.5"                   | 0
+  huge       | "1e999"                 | 0
+  quoted     | `"2"`                   | 0
+  long_quote | `"2.0000000000000000"`  | 0
+  half_char  | `"\ud800"`              | 0
+  nothing    | "null"                  | 0
+  yes        | "true"                  | 0
+  list       | "[3]"                   | 0
+  object     | `{"stars":3,"stars":3}` | 0
+}
+
+test "each score is read by itself, whatever is saved before or after it" {
+  set_time_limit(120s)
+  first = each(0..Held.all.size)
+  held = [0, 5, 10].map(offset => Held.all[(first + offset) % Held.all.size])
+  members = List.filled_by(3, i => "\"{built_in[i].title}\":{held[i].text}")
+  tab = open_with_scores(`{"best":{` + members.join(",") + `,"ocean into canoe":1}}`)
+  expected = held.map(it => it.stars) + [1]
+  expect saved_stars(tab, rounds: 4) == expected
+
+  tab.visit("/?turn=cat&into=act")
+  swap(tab, "CA")
+  tab.reload()
+  expect saved_stars(tab, rounds: 4) == expected
+}
+
+test "if no score can be read at all, the page starts with no stars, and a win is saved" {
+  tab = open_with_scores(each("", "null", `{"best":[3]}`, `{"best":{"lemon into melon":3`))
+  expect in_row(tab) == "LEMON" and saved_stars(tab) == [0, 0, 0]
+  swap(tab, "LM")
+  tab.reload()
+  expect saved_stars(tab) == [3, 0, 0]
 }
