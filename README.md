@@ -5,13 +5,6 @@ where they touch. Spell the word's anagram, and you win when both wheels are bac
 letters come right, the picture changes with them: a lemon into a melon, a raptor into a parrot, a
 teardrop into a predator. There are twelve rounds, from five letters up to eight.
 
-## Questions for the owner
-
-SPEC.md leaves these open. Each says what the page does today.
-
-- **Should one damaged score spare the others?** If any saved score makes no sense, all are ignored,
-  and the next win replaces them. The page never writes such a score itself.
-
 ## How to play
 
 - Press **Swap**, or Space, when the two letters that you want meet. A green letter is in its place,
@@ -46,6 +39,9 @@ that was begun, or changed by a swap, an undo or a hint, in any tab. Turning the
 - One tab never changes the game showing in another. If the browser can't save the round, play goes on
   with no notice.
 
+A saved score that isn't a whole number from 0 to 3 is ignored, and the others stand. If nothing can
+be read at all, as when the text isn't JSON, the page starts with no stars.
+
 ## The rules that it keeps
 
 These are proved, for all words and any sequence of moves:
@@ -68,6 +64,7 @@ These are proved, for all words and any sequence of moves:
 | Recording a game changes nothing until its word is spelled. Then it keeps the better of the game's stars and those under its title, and adds, removes or changes no other title's. | game.stet, scores.stet |
 | Whatever the browser held, a round that comes back isn't spelled, and has only letters that its counted swaps reach from the first word. Its wheels are where the last swap was made, or at the marks if there's none. | game.stet, kept.stet |
 | What's kept of any unfinished game gives back its letters, every swap and whether a hint was used, on the same puzzle. A spelled word clears only a kept round of the same words. | kept.stet |
+| Leaving out the scores that were found to be damaged loses or lowers no other, and adds none. | scores.stet |
 
 Being anagrams isn't enough for a solution on every pair of wheels. On two and four, or four and
 two, half of the pairs never meet, so six letters may be split one and five. The built-in pairs are
@@ -94,6 +91,7 @@ These are only tested:
   visit starts at.
 - That the page saves the round at each change, reads it back and makes the same puzzle from its
   words, so that a reload loses no swap or hint. play.tests plays two tabs beside a model of that.
+- Finding the scores in the saved text, and telling which are damaged.
 - That a kept round changes no score, and that play goes on when nothing can be saved.
 - That the pair which is swapped is the one drawn in the gate, once the wheels have caught up. After
   undos or quick turns that takes up to two seconds, and a press meanwhile swaps the button's pair.

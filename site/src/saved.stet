@@ -3,9 +3,9 @@ import storage
 import ./game { Game }
 import ./kept { KeptRound, to_keep }
 import ./preferences { Pace, Preferences }
-import ./scores { Scores }
+import ./scores { Scores, read_scores }
 
-live scores_slot = storage.slot("lemon-into-melon.scores", Scores {})
+live scores_slot = storage.slot("lemon-into-melon.scores", Scores {}, from_text: read_scores)
 live preferences_slot = storage.slot("lemon-into-melon.preferences", Preferences {})
 
 // This is saved at every swap, so a notice of each failure would get in the way of play.

@@ -32,3 +32,42 @@ pub fn Scores.record(edit self, title: Str, stars: Stars) {
 
   @best[title] = max(stars, @stars(title))
 }
+
+// Reads saved scores, and leaves out any that's damaged. This is none if nothing can be read.
+pub fn read_scores(text: Str) -> Scores? {
+  // Reading it as a Scores first is what lets Stet check later changes to that saved type.
+  if json.try_decode<Scores>(text) is some(intact) { return intact }
+
+  options = json.Options { allow_duplicates: true, keep_deeper_raw: true }
+  saved = json.parse_with(text, options) catch _ { return none }
+
+  var entries = List<(Text, Stars?)>()
+  for entry in try saved.at("best").as_object() {
+    entries.push((entry.name, stars_in(entry.value)))
+  }
+
+  without_damaged(entries)
+}
+
+// A score is a whole number from 0 to 3, however it's written.
+fn stars_in(score: json.Node) -> Stars? {
+  if score.value() is not :number(_) { return none }
+  score.decimal(0, most_stars, places: 0) catch _ { return none }
+}
+
+fn without_damaged(entries: [(Text, Stars?)]) -> Scores {
+  // A valid score is never lost or lowered, whatever is saved beside it.
+  claim every (title, score) in entries {
+    if score is some(stars) { result.stars(title) >= stars }
+  }
+
+  // A damaged one earns nothing.
+  claim every title, stars in result.best { entries.has((title, some(stars))) }
+
+  var valid = Scores {}
+  for (title, score) in entries {
+    if score is some(stars) { valid.best[title] = max(stars, valid.stars(title)) }
+  }
+
+  valid
+}
