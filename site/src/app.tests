@@ -1,4 +1,4 @@
-import test_tabs { css, open_tab, role, wait }
+import test_tabs { BoundingBox, css, open_tab, role, wait }
 import ./helpers { in_row, meeting, on_wheels, open_paused, swap, tally }
 
 with test_tabs
@@ -80,5 +80,18 @@ test "each letter of the target stands under its tile" {
   for (x, above, below) in [(-121, "L", "M"), (-65, "E", "E"), (9, "M", "L"), (121, "N", "N")] {
     expect tab.texts(css(".word [transform='translate({x}.0 0.0)']")) == [above]
     expect tab.texts(css(".goal[x='{x}']")) == [below]
+  }
+}
+
+fn is_on_screen(box: BoundingBox, width: Int, height: Int) -> Bool {
+  0.0 <= box.x <= F64(width) - box.width and 0.0 <= box.y <= F64(height) - box.height
+}
+
+test "on a small phone, the button and all six tools are on the screen" {
+  tab = open_tab("/?turn=teardrop&into=predator")
+  tab.resize(320, 568)
+  for key in [none, some("p"), some("h")] {
+    if key is some(pressed) { tab.press(pressed) }
+    expect tab.bounding_boxes(css(".big, .tool")).count(box => is_on_screen(box, 320, 568)) == 7
   }
 }
