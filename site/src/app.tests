@@ -1,4 +1,4 @@
-import test_tabs { BoundingBox, css, open_tab, role, wait }
+import test_tabs { BoundingBox, BrowserTab, css, open_tab, role, wait }
 import ./helpers { in_row, meeting, on_wheels, open_paused, swap, tally }
 
 with test_tabs
@@ -94,4 +94,48 @@ test "on a small phone, the button and all six tools are on the screen" {
     if key is some(pressed) { tab.press(pressed) }
     expect tab.bounding_boxes(css(".big, .tool")).count(box => is_on_screen(box, 320, 568)) == 7
   }
+}
+
+fn expect_all_in_view(tab: BrowserTab, width: Int, height: Int) {
+  parts = tab.bounding_boxes(
+    css("hgroup, nav, .picture, .tally, .word, .machine, .controls > p, .main-row > *, .tool")
+  )
+  expect parts.size == 15
+  for i, part in parts {
+    expect is_on_screen(part, width, height)
+    expect parts[..i].filter(other => other.overlaps(part)).is_empty()
+  }
+
+  expect not tab.overflows_horizontally(css("html, hgroup, .tally, .big, .tool"))
+  expect is_on_screen(tab.bounding_box(css(".page")), width, height)
+  title = tab.bounding_box(css("h1"))
+  expect title.y + title.height + 4.0 <= tab.bounding_box(css(".object")).y
+
+  // Any smaller than these, and they'd be hard to read.
+  for (drawn, least) in [(".picture", 80.0), (".word", 70.0), (".machine", 140.0)] {
+    expect tab.bounding_box(css(drawn)).height >= least
+  }
+}
+
+test "from the start to a win, the whole game is in view, and nothing overlaps" {
+  set_time_limit(120s)
+  (width, height) = each((320, 568), (360, 640), (375, 667), (390, 800), (768, 1024), (1280, 650))
+
+  // The longest round, the widest title that there could be, and the shortest.
+  words = each("turn=teardrop&into=predator", "turn=mmmmmmmw&into=wmmmmmmm", "turn=cat&into=act")
+  tab = open_tab("/?{words}")
+  tab.set_frame_rate(10)
+  tab.resize(width, height)
+  expect_all_in_view(tab, width, height)
+  tab.press("p")
+  expect_all_in_view(tab, width, height)
+  while tab.is_enabled("Hint") {
+    tab.press("h")
+    expect_all_in_view(tab, width, height)
+    while tab.count(css(".meeting.hinted")) < 2 { tab.press("right") }
+    tab.press("space")
+  }
+
+  wait(3s)
+  expect_all_in_view(tab, width, height)
 }
