@@ -98,6 +98,7 @@ These are only tested:
 - That the wheels glide the right way, and that the tiles have room on every split.
 - That a hint can be followed by its words alone, and that a held key acts once, unless it's an arrow.
 - That the smaller wheel is on the left if it can be, and that later rounds have longer words.
+- That the whole game is in view with nothing overlapping, on six screens from 320 by 568 up.
 - The rest of what the page shows and does: the pictures, the timing, links and the layout.
 
 Sound is played in some tests, but nothing checks how it sounds. Stet's pages are experimental, and

@@ -76,6 +76,7 @@ main {
     padding: 0.5rem 0.75rem;
   }
 
+  header { margin-bottom: 0.25rem; }
   main { grid-template-columns: minmax(0, 1fr); align-content: space-evenly; gap: 0.25rem; }
 
   .object {
@@ -106,6 +107,22 @@ main {
   }
 
   .tally dd { font-size: 1.3rem; }
+}
+
+/* On a short phone, the card is smaller, and the wheels take whatever height is left. */
+@media (max-height: 42rem) and (orientation: portrait) {
+  .page {
+    --picture-height: max(5rem, 14.5dvh);
+    --machine-height: none;
+    padding-block: 0.25rem;
+  }
+
+  main { grid-template-rows: auto 1fr; align-items: stretch; }
+  .object { padding-bottom: 0.25rem; }
+  .works { grid-template-rows: minmax(8.75rem, 1fr) auto; }
+  .works :global(.machine) { height: 0; min-height: 100%; }
+  .tally { gap: 0.1rem; }
+  .tally dd { font-size: 1.1rem; }
 }
 
 /* On a phone that's on its side, the wheels and their button have to stay in view together. */

@@ -121,7 +121,7 @@ test "from the start to a win, the whole game is in view, and nothing overlaps" 
   set_time_limit(120s)
   (width, height) = each((320, 568), (360, 640), (375, 667), (390, 800), (768, 1024), (1280, 650))
 
-  // The longest round, the widest title that there could be, and the shortest.
+  // The longest round, a title of the widest letters, and the shortest words.
   words = each("turn=teardrop&into=predator", "turn=mmmmmmmw&into=wmmmmmmm", "turn=cat&into=act")
   tab = open_tab("/?{words}")
   tab.set_frame_rate(10)

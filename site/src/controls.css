@@ -57,13 +57,13 @@
 
 .prize { display: flex; margin-top: -0.2rem; font-size: 1.5rem; }
 
-.tools { display: grid; grid-template-columns: repeat(6, minmax(0, 1fr)); width: min(100%, 33rem); }
+.tools { display: grid; grid-template-columns: repeat(6, 1fr); width: min(100%, 33rem); }
 
 .tool {
   flex-direction: column;
   gap: 0.2rem;
   height: auto;
-  padding: 0.5rem 0;
+  padding: 0.5rem 0.25rem;
   color: var(--ink);
   font-size: 0.8rem;
   white-space: nowrap;
@@ -78,4 +78,11 @@
   .main-row { min-height: 5.7rem; }
   .big { height: 3.25rem; }
   .tool { font-size: 0.65rem; }
+}
+
+@media (max-height: 42rem) and (orientation: portrait) {
+  .controls { gap: 0.25rem; }
+  .main-row { gap: 0.65rem; min-height: 4.9rem; }
+  .big { height: 2.75rem; font-size: 1.25rem; }
+  .tool { padding-block: 0.2rem; }
 }
