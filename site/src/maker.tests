@@ -66,3 +66,17 @@ test "your own words can be sent to a friend even if they're also a built-in rou
   submit(tab, "earth", "heart")
   expect in_row(open_tab(tab.address(), browser: "friend")) == "EARTH"
 }
+
+test "a no-break space is ignored after a pasted word, but refused inside one" {
+  tab = open_paused()
+  tab.click("Your own words")
+  submit(tab, "lis\u{a0}ten", "silent")
+  expect tab.is_visible("Use just the letters A to Z.")
+  submit(tab, "listen\u{a0}", "silent")
+  expect in_row(tab) == "LISTEN" and tally(tab) == "0 5 1/6"
+}
+
+test "no-break spaces are ignored at either end of either word in a link" {
+  tab = open_tab("/?turn=%C2%A0%20listen%20%C2%A0&into=%20%C2%A0silent%C2%A0%C2%A0")
+  expect in_row(tab) == "LISTEN" and tab.address() == "/?turn=listen&into=silent"
+}
