@@ -18,6 +18,8 @@ teardrop into a predator. There are twelve rounds, from five letters up to eight
 - **Your own words** takes two anagrams of 3 to 8 letters, which needn't be in a dictionary. They go
   in the page's address until you choose another round, so you can send it to a friend. Homemade
   rounds aren't listed under **Rounds**, and closing the form drops what was typed in it.
+- A space at either end of a typed or linked word is ignored, whether it's plain, no-break or another
+  of Unicode's. Inside a word it's refused.
 
 Outside a dialog, Space always presses the big button. Enter presses whichever has the focus.
 
@@ -76,8 +78,8 @@ Where the proofs stop:
 - Making a puzzle, the search, finding a hint and spinning home are proved to end without a panic,
   though not how soon. A swap, an undo and a turn can't panic either. The other rules are about calls
   that return.
-- Words are judged after Stet's `trim` and `upper_ascii`. So a pasted no-break space is refused. The
-  proof covers which kind of refusal is given, and not the sentence that's shown for it.
+- Words are judged after Stet's `unicode.trim` and `upper_ascii`. The proof covers which kind of
+  refusal is given, and not the sentence that's shown for it.
 
 The compiler checks that no handler or task calls `saved.record`, which saves stars, except by way of
 a swap, or `Scores.record` except by way of `Game.record_win`. It also checks that only `saved.record`,

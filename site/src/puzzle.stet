@@ -1,4 +1,5 @@
 // A pair of words that can be played. `Puzzle.between` is the only way to make one.
+import unicode
 import ./search { Route, followed, shortest_route }
 import ./wheels { Letters, Wheels, most_letters }
 
@@ -51,8 +52,8 @@ spec fn is_all_letters(typed: [u8]) -> Bool {
 // Splits the word as evenly as a solution allows. Wheels whose sizes share a factor keep some
 // letters apart for ever, so being anagrams isn't always enough.
 pub fn Puzzle.between(first_word: Str, second_word: Str) -> Puzzle fails Refusal {
-  spec first = first_word.trim().upper_ascii().bytes
-  spec second = second_word.trim().upper_ascii().bytes
+  spec first = unicode.trim(first_word).upper_ascii().bytes
+  spec second = unicode.trim(second_word).upper_ascii().bytes
   spec are_letters = is_all_letters(first) and is_all_letters(second)
   spec sizes_fit = 3 <= first.size <= 8 and 3 <= second.size <= 8
   claim terminates
@@ -97,7 +98,7 @@ pub fn Puzzle.between(first_word: Str, second_word: Str) -> Puzzle fails Refusal
 }
 
 fn letters_of(word: Str) -> Letters {
-  capitals = word.trim().upper_ascii()
+  capitals = unicode.trim(word).upper_ascii()
   if not capitals.bytes.all(letter => letter is 'A'..='Z') { fail Refusal.not_letters }
   if not fewest_letters <= capitals.size <= most_letters { fail Refusal.wrong_size }
   capitals.bytes

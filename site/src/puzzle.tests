@@ -3,6 +3,7 @@ import ./helpers { splits }
 
 expect Puzzle.between("lemon", "melon").par() == 1
 expect Puzzle.between(" Lemon ", "MELON").title() == "lemon into melon"
+expect Puzzle.between("\u{feff}lemon", "melon\u{202f}").title() == "lemon into melon"
 expect Puzzle.between("cat", "act").wheels == Wheels { left: 1, right: 2 }
 
 expect Puzzle.between("lemon", "mango") fails Refusal.no_solution
@@ -11,6 +12,7 @@ expect Puzzle.between("loop", "poll") fails Refusal.no_solution
 expect Puzzle.between("lemon", "LEMON") fails Refusal.same_word
 expect Puzzle.between("on", "no") fails Refusal.wrong_size
 expect Puzzle.between("", "") fails Refusal.wrong_size
+expect Puzzle.between("\u{a0}", "melon") fails Refusal.wrong_size
 expect Puzzle.between("orchestra", "carthorse") fails Refusal.wrong_size
 expect Puzzle.between("café", "face") fails Refusal.not_letters
 expect Puzzle.between("a cat", "a act") fails Refusal.not_letters
