@@ -15,7 +15,10 @@ import ./puzzle { word }
 import ./rounds
 import ./saved
 import ./scores { Scores }
+import ./sound { BrowserSpeaker, Speaker }
 import ./word_row { WordRow }
+
+with Speaker = BrowserSpeaker {}
 
 // Only a swap can earn stars, whatever handlers and tasks the page has.
 claim never uses saved.record except [play.swap]

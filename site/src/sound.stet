@@ -3,17 +3,31 @@ import ./saved
 
 const middle_c = 261.63
 
-// A browser allows sound only after a click or a key press, so this is made for the first note.
-var audio: AudioContext? = none
+// This is a port so that a test can hear it. A note is a number of semitones above middle C.
+pub port Speaker {
+  play(notes: [Int])
+}
 
 // Two notes, which rise if the swap put more letters right and fall if it left fewer.
 pub fn swapped(right_before: Int, right_now: Int) { tune([right_before * 2, right_now * 2]) }
 
 pub fn fanfare() { tune([12, 16, 19, 24]) }
 
-// Each note is a number of semitones above middle C.
 fn tune(notes: [Int]) {
   if not saved.preferences.has_sound { return }
+  Speaker.play(notes)
+}
+
+// A browser allows sound only after a click or a key press, so this is made for the first note.
+var audio: AudioContext? = none
+
+pub data BrowserSpeaker {}
+
+pub BrowserSpeaker is Speaker {
+  fn play(self, notes: [Int]) { play_aloud(notes) }
+}
+
+fn play_aloud(notes: [Int]) {
   if @audio is none and window.supports("AudioContext") { @audio = AudioContext() }
   context = @audio else return
   for i, note in notes {
