@@ -85,6 +85,9 @@ The compiler checks that no handler or task calls `saved.record`, which saves st
 a swap, or `Scores.record` except by way of `Game.record_win`. It also checks that only `saved.record`,
 `saved.keep` and the two settings write to the browser's storage.
 
+It's proved that `sound.tune` sends nothing to the speaker while the page is muted, and the compiler
+checks that nothing else calls the speaker.
+
 These are only tested:
 
 - That each key and button makes its move, and that the page shows the game as it stands. play.tests
@@ -103,8 +106,8 @@ These are only tested:
 - That the whole game is in view with nothing overlapping, on six screens from 320 by 568 up.
 - The rest of what the page shows and does: the pictures, the timing, links and the layout.
 
-Sound is played in some tests, but nothing checks how it sounds. Stet's pages are experimental, and
-this one has been tried only in Chromium.
+Tests check which notes go to the speaker, but not how the browser plays them. Stet's pages are
+experimental, and this one has been tried only in Chromium.
 
 ## Working on it
 
@@ -114,8 +117,9 @@ this one has been tried only in Chromium.
     stet release                      # writes the site to site/dist
 
 Read wheels, search, puzzle and game first, which are the rules. Their longer lemmas are in proofs/.
-play.stet has the page's state, and app.stet puts its views together. The pictures are in art/, and
-outline.stet and morph.stet blend them. A new round takes two drawings and a line in rounds.stet.
+scores.stet and kept.stet have the rules for what saved.stet stores. play.stet has the page's state,
+and app.stet puts its views together. The pictures are in art/, and outline.stet and morph.stet blend
+them. A new round takes two drawings and a line in rounds.stet.
 
 The page uses Stet's look, icons, dialog, toasts, tooltips and shortcuts. It has nothing that the
 other ready-made parts would fit.

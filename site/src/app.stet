@@ -27,6 +27,10 @@ claim never uses Scores.record except [Game.record_win]
 // Nothing else can overwrite or erase what's saved.
 claim never uses Storage.set except [saved.record, saved.keep, saved.set_pace, saved.toggle_sound]
 
+// No note can get around the check for Mute.
+claim never uses Speaker.play except [sound.tune]
+claim never uses sound.pluck except [BrowserSpeaker.play]
+
 view Page() {
   <div class="page" on.keydown={commands.press_key(event)}>
     <header>

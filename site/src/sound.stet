@@ -14,6 +14,9 @@ pub fn swapped(right_before: Int, right_now: Int) { tune([right_before * 2, righ
 pub fn fanfare() { tune([12, 16, 19, 24]) }
 
 fn tune(notes: [Int]) {
+  // A muted page plays nothing.
+  claim before Speaker.play(_) { saved.preferences.has_sound }
+
   if not saved.preferences.has_sound { return }
   Speaker.play(notes)
 }
