@@ -9,8 +9,8 @@ teardrop into a predator. There are twelve rounds, from five letters up to eight
 
 - Press **Swap**, or Space, when the two letters that you want meet. A green letter is in its place,
   and any other has a tag with the letter that belongs there.
-- There's no clock, and you may take any number of laps. Pause (P), turn the wheels by hand (← and
-  →), undo (U), restart (R) or ask for a hint (H). The speed is under **How to play**.
+- There's no clock, and in ordinary play you may take any number of laps. Pause (P), turn the wheels
+  by hand (← and →), undo (U), restart (R) or ask for a hint (H). The speed is under **How to play**.
 - Par without a hint earns three stars, up to two swaps over earns two, and any other win earns one.
   A swap that's undone doesn't count, and Restart forgets a hint. Every round is open.
 - Once the word is right, it can't be spoiled, and its stars are saved at once. The wheels then spin
@@ -23,26 +23,53 @@ teardrop into a predator. There are twelve rounds, from five letters up to eight
 
 Outside a dialog, Space always presses the big button. Enter presses whichever has the focus.
 
+## The Lap challenge
+
+The **Lap challenge** switch begins the same words afresh in the other mode. Restart, Next round,
+Rounds and Your own words keep the mode.
+
+- The allowance is the fewest whole laps in which the target can be spelled on the round's usual
+  wheels, turning only ahead. The meeting at the marks belongs to the lap that begins there. Par is the
+  fewest swaps within the allowance, and may be more than the ordinary par.
+- Each meeting allows one swap. Turn back gives steps back as far as the last swap, or the start. Undo
+  returns to the lap and step of its swap, which can then be made again.
+- If the last lap ends with the word unspelled, the wheels stop and it's "Out of laps". Swap and Turn
+  ahead do nothing, and Turn back or Undo leaves the wheels paused. Restart leaves Pause as it was.
+- A hint shows the next swap of a finish with the fewest swaps in the steps left, and the soonest if
+  several tie. It goes when its meeting has passed, and at any swap, undo or turn back, since steps
+  that are given back may allow a better finish.
+- If no finish is left, a hint pauses and gives the shortest way back to one. That's the fewest swaps
+  to undo, and then the fewest steps to turn back, even if one more undo would save presses. It counts
+  down as you follow it, and goes when you're there or make a swap. Both kinds cost the third star.
+- Stars are on the same scale, against the challenge's par, and are saved apart. **Rounds** shows both
+  kinds, and a round's second picture once it's won in either mode.
+- Where a challenge's words are in the address, `&mode=laps` follows them. A link with any other mode,
+  or none, is ordinary. Without playable words, the mode is ignored.
+
 ## What the browser keeps
 
-It keeps your settings, your best stars for each round, and one unfinished round. That's the last
-that was begun, or changed by a swap, an undo or a hint, in any tab. Turning the wheels isn't a change.
+It keeps your settings, your best stars for each round in each mode, and one unfinished round. That's
+the last that was begun, or changed by a swap, an undo or a hint, in any tab. Turning the wheels isn't a
+change. The same words in the other mode are another round.
 
-- It comes back with its letters, its swaps, which can still be undone, and whether a hint was used,
-  though the hint isn't shown again. With swaps, it's paused where the last one was made. With none, it
-  starts at the marks as usual.
-- A link to the same pair opens it, as does an address with no playable words. Homemade words, which
+- It comes back in its mode, with its letters, its swaps, which can still be undone, and whether a hint
+  was used, though the hint isn't shown again. With swaps, it's paused where the last one was made, on
+  that lap in a challenge. With none, it starts at the marks as usual.
+- A link to the same round opens it, as does an address with no playable words. Homemade words, which
   are any that aren't a built-in round, then return to the address.
-- A link to another pair begins that one, and so does reloading a tab that has one in its address.
-- Restart or another round replaces it, without asking. Spelling its word clears it, and winning a
-  round of other words in another tab doesn't.
-- With nothing kept, a visit starts at the first round that isn't won, unless the address has words.
-- A kept round that makes no sense, or is already spelled, is ignored and earns nothing.
+- A link to another round begins that one, and so does reloading a tab that has one in its address.
+- Restart or another round replaces it, without asking. Spelling its word clears it, and winning
+  another round in another tab doesn't.
+- With nothing kept or linked, a visit starts in ordinary play, at the first round with no ordinary
+  stars.
+- A kept round that makes no sense, breaks the challenge's rules or is already spelled is ignored, and
+  earns nothing.
 - One tab never changes the game showing in another. If the browser can't save the round, play goes on
   with no notice.
 
 A saved score that isn't a whole number from 0 to 3 is ignored, and the others stand. If nothing can
-be read at all, as when the text isn't JSON, the page starts with no stars.
+be read at all, as when the text isn't JSON, that mode starts with no stars. Stars and a round that
+were saved before there was a challenge are ordinary ones.
 
 ## The rules that it keeps
 
