@@ -1,5 +1,7 @@
-// A pair of words that can be played. `Puzzle.between` is the only way to make one.
+// A pair of words that can be played, in one mode. Each begins with `Puzzle.between`.
+import json { Json }
 import unicode
+import ./finishes { best_finish, is_in_order }
 import ./search { Route, followed, shortest_route }
 import ./wheels { Letters, Wheels, most_letters }
 
@@ -8,23 +10,44 @@ part proofs/puzzle
 // It takes three letters to fill two wheels of different sizes.
 pub const fewest_letters = 3
 
+pub type Mode = ordinary | laps
+Mode is Json
+
 pub type Puzzle {
   pub readonly wheels: Wheels,
   pub readonly start: Letters,
   pub readonly target: Letters,
   pub readonly solution: Route,
+  // The step at which a challenge's last lap ends. Ordinary play has none.
+  pub readonly end: Size? = none,
 }
   claim @start.size == @wheels.size() and @start != @target
   // A pair of words with no solution is never offered.
-  claim followed(@wheels, @start, @solution) == @target
-  // Par is the fewest swaps that reach the target.
+  claim followed(@wheels, @start, @solution) == @target and is_allowed(@solution, @end)
+  // Par is the fewest swaps that reach the target, within any allowance.
   claim every route: Route {
-    if followed(@wheels, @start, route) == @target { route.size >= @solution.size }
+    if is_allowed(route, @end) and followed(@wheels, @start, route) == @target {
+      route.size >= @solution.size
+    }
+  }
+  // A challenge allows whole laps, and no play could do with fewer.
+  claim if @end is some(end) {
+    @wheels.are_home(end) and takes_more_than(end - @wheels.lap(), @wheels, @start, @target)
   }
   // The word is split as evenly as a solution allows.
   claim every other: Wheels {
     if smaller_of(other) > smaller_of(@wheels) { has_no_solution(other, @start, @target) }
   }
+
+pub spec fn is_allowed(route: [Size], end: Size?) -> Bool {
+  if end is some(step) { is_in_order(route, 0, step) } else { true }
+}
+
+spec fn takes_more_than(steps: Int, split: Wheels, start: Letters, target: Letters) -> Bool {
+  split.size() == start.size and every route: Route {
+    if is_in_order(route, 0, steps) { followed(split, start, route) != target }
+  }
+}
 
 spec fn smaller_of(split: Wheels) -> Int { min(split.left, split.right) }
 
@@ -36,6 +59,34 @@ pub fn Puzzle.par(self) -> Size {
   claim result == @solution.size
 
   @solution.size
+}
+
+pub fn Puzzle.mode(self) -> Mode {
+  if @end is none { :ordinary } else { :laps }
+}
+
+// The laps that a challenge allows.
+pub fn Puzzle.allowance(self) -> Size? { (try @end) / @wheels.lap() }
+
+// The same words on the same wheels, with that mode's par.
+pub fn Puzzle.in_mode(self, mode: Mode) -> Puzzle {
+  claim result.mode() == mode
+  claim result.wheels == @wheels and result.start == @start and result.target == @target
+
+  if mode == @mode() { return self }
+  if mode == :laps { return @in_fewest_laps() }
+  solution = shortest_route(@wheels, @start, @target) else panic("the challenge has a solution")
+  Puzzle { ..self, solution, end: none }
+}
+
+fn Puzzle.in_fewest_laps(self) -> Puzzle {
+  var end = 0
+  loop {
+    end += @wheels.lap()
+    if best_finish(@wheels, @start, @target, 0, end) is some(solution) {
+      return Puzzle { ..self, solution, end }
+    }
+  }
 }
 
 pub table Refusal | reason: Str {
@@ -58,7 +109,9 @@ pub fn Puzzle.between(first_word: Str, second_word: Str) -> Puzzle fails Refusal
   spec sizes_fit = 3 <= first.size <= 8 and 3 <= second.size <= 8
   claim terminates
   claim never panics
-  claim if succeeds { result.start == first and result.target == second }
+  claim if succeeds {
+    result.start == first and result.target == second and result.end is none
+  }
 
   // Any two anagrams of 3 to 8 letters are accepted, and nothing else is.
   claim succeeds

@@ -46,3 +46,23 @@ test "the longest search of all finds its par" {
   puzzle = Puzzle.between("abcdefgh", "bcaeghdf")
   expect puzzle.wheels == Wheels { left: 3, right: 5 } and puzzle.par() == 9
 }
+
+fn laps_and_par(start: Str, target: Str) -> (Size?, Size) {
+  challenge = Puzzle.between(start, target).in_mode(:laps)
+  (challenge.allowance(), challenge.par())
+}
+
+test "a challenge's par may be more than the ordinary par, which comes back with its mode" {
+  (start, target, laps, par) = each(("allergy", "gallery", 1, 5), ("alert", "alter", 2, 6))
+  ordinary = Puzzle.between(start, target)
+  expect ordinary.par() == 4 and ordinary.allowance() is none
+  expect laps_and_par(start, target) == (some(laps), par)
+  expect ordinary.in_mode(:laps).in_mode(:ordinary) == ordinary
+}
+
+// A separate program found these, and that no words need more laps, or more swaps.
+test "the longest challenges of all find their laps and par" {
+  expect laps_and_par("abcdef", "acdefb") == (some(5), 6)
+  expect laps_and_par("abcdefgh", "abcghdef") == (some(3), 8)
+  expect laps_and_par("abcdefgh", "fbaghced") == (some(2), 11)
+}

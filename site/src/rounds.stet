@@ -12,7 +12,15 @@ import ./puzzle { Puzzle }
 import ./scores { Scores }
 
 // This holds words and not a Puzzle, since the prover can't show a Puzzle's claims of a constant.
-pub data Round { start: Text, target: Text, title: Text, par: Int, before: Drawing, after: Drawing }
+pub data Round {
+  start: Text,
+  target: Text,
+  title: Text,
+  par: Int,
+  allowance: Int,
+  before: Drawing,
+  after: Drawing,
+}
 
 pub const built_in: List<Round> = [
   round("lemon", lemon, "melon", melon),
@@ -31,7 +39,8 @@ pub const built_in: List<Round> = [
 
 fn round(start: Str, before: Drawing, target: Str, after: Drawing) -> Round {
   solved = Puzzle.between(start, target)
-  Round { start, target, title: solved.title(), par: solved.par(), before, after }
+  allowance = solved.in_mode(:laps).allowance() else panic("a challenge has an allowance")
+  Round { start, target, title: solved.title(), par: solved.par(), allowance, before, after }
 }
 
 pub fn Round.puzzle(self) -> Puzzle {

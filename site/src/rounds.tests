@@ -7,6 +7,11 @@ const pars = [1, 2, 4, 5, 3, 3, 2, 2, 3, 4, 5, 5]
 expect built_in.map(it => it.par) == pars
 expect built_in.map(it => it.start.size) == [5, 5, 5, 5, 6, 6, 7, 7, 7, 7, 8, 8]
 
+test "each round's challenge has its allowance, and the ordinary par" {
+  expect built_in.map(it => it.allowance) == [1, 2, 1, 2, 3, 2, 1, 1, 1, 2, 1, 1]
+  expect built_in.map(it => Int(it.puzzle().in_mode(:laps).par())) == pars
+}
+
 test "a visit starts at the first round with no stars, or at the very first if all have some" {
   var so_far = Scores {}
   so_far.record("teardrop into predator", 3)
