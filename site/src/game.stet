@@ -1,4 +1,5 @@
 // One attempt at a puzzle.
+import ./finishes { is_in_order }
 import ./puzzle { Puzzle }
 import ./scores { Scores, Stars, stars_for }
 import ./search { LongRoute, Route, followed, is_swaps_away, shortest_route }
@@ -9,13 +10,18 @@ part proofs/game
 pub type Game {
   pub readonly puzzle: Puzzle,
   pub readonly letters: Letters,
-  // How far the wheels have turned since they were last at their marks together.
+  // How far the wheels have turned since they were last at their marks together. In a challenge, it
+  // counts on through the laps.
   pub readonly step: Size = 0,
   pub readonly swaps: Route = [],
   pub readonly hint: Pair? = none,
   pub readonly was_hinted: Bool = false,
 }
-  claim @step < @puzzle.wheels.lap()
+  claim if @puzzle.end is some(end) {
+    (@swaps.last() else 0) <= @step <= end
+  } else {
+    @step < @puzzle.wheels.lap()
+  }
   claim can_be_played(@puzzle, @swaps)
   // The letters are always the first word's, and only the swaps that are counted have moved them.
   claim @letters.size == @puzzle.start.size and is_permutation(@letters, @puzzle.start)
@@ -23,11 +29,17 @@ pub type Game {
   // A hint is never shown for free, or left over from before the letters moved.
   claim if @hint is some(pair) { @was_hinted and is_best_swap(@puzzle, @letters, pair) }
 
-// Each swap is at a step of the lap, and none comes after the word is spelled.
+// Each swap is at a step of the lap, or in a challenge at an ever later meeting within the
+// allowance. None comes after the word is spelled.
 pub spec fn can_be_played(played: Puzzle, swaps: [Size]) -> Bool {
-  every i, step in swaps {
-    step < played.wheels.lap()
-      and followed(played.wheels, played.start, swaps[..i]) != played.target
+  are_at_meetings = if played.end is some(end) {
+    is_in_order(swaps, 0, end)
+  } else {
+    every step in swaps { step < played.wheels.lap() }
+  }
+
+  are_at_meetings and every i in 0..swaps.size {
+    followed(played.wheels, played.start, swaps[..i]) != played.target
   }
 }
 
@@ -51,8 +63,10 @@ pub fn Game.replayed(puzzle: Puzzle, swaps: Route, was_hinted: Bool) -> Game? {
 
   var game = Game { puzzle, letters: puzzle.start, was_hinted }
   for step in swaps {
-    if step >= puzzle.wheels.lap() or game.is_spelled() { return none }
+    if step >= (puzzle.end else puzzle.wheels.lap()) { return none }
+    if puzzle.end is not none and step < game.step { return none }
     game.step = step
+    if not game.can_swap() { return none }
     game.swap()
   }
 
@@ -87,13 +101,45 @@ pub fn Game.is_won(self) -> Bool {
       and @step % @puzzle.wheels.right == 0)
 
   // That happens only once in a lap.
-  claim result == (@is_spelled() and @step == 0)
+  claim result == (@is_spelled() and @step % @puzzle.wheels.lap() == 0)
 
   // Nobody can beat par.
   claim if result { @swaps.size >= @puzzle.par() }
 
   proof home_once_a_lap(@puzzle.wheels, @step)
   @is_spelled() and @puzzle.wheels.are_home(@step)
+}
+
+// What's left of a challenge's allowance.
+pub fn Game.steps_left(self) -> Size? { (try @puzzle.end) - @step }
+
+// The meeting at the marks belongs to the lap that begins there, unless the last has ended.
+pub fn Game.lap(self) -> Size {
+  @step / @puzzle.wheels.lap() + (if @steps_left() == 0 { 0 } else { 1 })
+}
+
+pub fn Game.is_out_of_laps(self) -> Bool {
+  claim result == (@puzzle.end == @step and @letters != @puzzle.target)
+
+  @steps_left() == 0 and not @is_spelled()
+}
+
+// In a challenge, each meeting allows one swap.
+pub fn Game.is_meeting_used(self) -> Bool { @puzzle.end is not none and @swaps.last() == @step }
+
+pub fn Game.can_swap(self) -> Bool {
+  claim result
+    == (not @is_spelled() and if @puzzle.end is some(end) { @step < end and not @swaps.has(@step) })
+
+  not @is_spelled() and not @is_out_of_laps() and not @is_meeting_used()
+}
+
+// A challenge stops at its last swap, or at the start if there's none.
+pub fn Game.can_turn_back(self) -> Bool {
+  claim result
+    == (not @is_won() and if @puzzle.end is not none { @step > 0 and not @swaps.has(@step) })
+
+  not @is_won() and (@puzzle.end is none or @step > (@swaps.last() else 0))
 }
 
 pub fn Game.over_par(self) -> Int { @swaps.size - @puzzle.par() }
@@ -129,32 +175,42 @@ pub fn Game.record_win(self, edit earned: Scores) {
   if @is_spelled() { earned.record(@puzzle.title(), @stars()) }
 }
 
-// Whether one step comes straight after another, going round the lap.
-spec fn is_next(on: Wheels, earlier: Int, later: Int) -> Bool {
-  later == if earlier + 1 == on.lap() { 0 } else { earlier + 1 }
+// Whether one step comes straight after another. In ordinary play, that goes round the lap.
+spec fn is_next(played: Puzzle, earlier: Int, later: Int) -> Bool {
+  later == if played.end is none and earlier + 1 == played.wheels.lap() { 0 } else { earlier + 1 }
 }
 
-// Turns the wheels on by one letter. Once the game is won, they stay at their marks.
+// Turns the wheels on by one letter. Once the game is won or out of laps, they stay at their marks.
 pub fn Game.turn(edit self) {
   claim never panics
   claim identical(self, Game { ..old self, step: @step })
   claim if old @is_won() { identical(self, old self) and @is_won() }
-  claim if not old @is_won() { is_next(@puzzle.wheels, old @step, @step) }
+  claim if old @is_out_of_laps() { identical(self, old self) }
+  claim if not old @is_won() and not old @is_out_of_laps() { is_next(@puzzle, old @step, @step) }
 
-  if not @is_won() { @step = (@step + 1) % @puzzle.wheels.lap() }
+  if @is_won() or @is_out_of_laps() { return }
+  @step = if @puzzle.end is none { (@step + 1) % @puzzle.wheels.lap() } else { @step + 1 }
 }
 
 pub fn Game.turn_back(edit self) {
   claim never panics
   claim identical(self, Game { ..old self, step: @step })
   claim if old @is_won() { identical(self, old self) and @is_won() }
-  claim if not old @is_won() { is_next(@puzzle.wheels, @step, old @step) }
+  claim if old @can_turn_back() {
+    is_next(@puzzle, @step, old @step)
+  } else {
+    identical(self, old self)
+  }
 
-  if not @is_won() { @step = (@step - 1).floor_mod(@puzzle.wheels.lap()) }
+  // Only ordinary play can go back from step 0.
+  if @can_turn_back() {
+    @step = if @step == 0 { @puzzle.wheels.lap() - 1 } else { @step - 1 }
+  }
 }
 
 spec fn Game.steps_from_home(self) -> Int {
-  if @step == 0 { 0 } else { @puzzle.wheels.lap() - @step }
+  into_lap = @step % @puzzle.wheels.lap()
+  if into_lap == 0 { 0 } else { @puzzle.wheels.lap() - into_lap }
 }
 
 // Turns a spelled word through the rest of its lap, and returns how many steps that took.
@@ -184,21 +240,17 @@ pub fn Game.spin_home(edit self) -> Size {
 pub fn Game.swap(edit self) {
   claim never panics
 
-  // A stray press can't spoil a word that's on its way home.
-  claim if old @is_spelled() {
-    identical(self, old self)
-  } else {
-    @swaps == old @swaps + [old @step]
-  }
+  // A stray press can't spoil a word that's on its way home, or break a challenge's rules.
+  claim if old @can_swap() { @swaps == old @swaps + [old @step] } else { identical(self, old self) }
 
   // The wheels stay where they are, and a hint that was used still counts.
   claim identical(@puzzle, old @puzzle) and @step == old @step and @was_hinted == old @was_hinted
 
   // The letters that are traded are those that the player was told are meeting.
   spec pair = old @meeting()
-  claim if not old @is_spelled() { @letters == (old @letters).swapped(pair.left, pair.right) }
+  claim if old @can_swap() { @letters == (old @letters).swapped(pair.left, pair.right) }
 
-  if @is_spelled() { return }
+  if not @can_swap() { return }
   @letters = @puzzle.wheels.swapped(@letters, @step)
   @swaps.push(@step)
   @hint = none

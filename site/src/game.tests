@@ -89,6 +89,48 @@ test "a game is recorded only once its word is spelled" {
   expect earned.best.size == 1 and earned.stars("lemon into melon") == 3
 }
 
+fn challenge(start: Str, target: Str, swaps: Route = []) -> Game {
+  Game.replayed(Puzzle.between(start, target).in_mode(:laps), swaps, false) else panic("bad swaps")
+}
+
+test "a challenge stops at both ends of its allowance" {
+  var game = challenge("lemon", "melon")
+  game.turn_back()
+  expect game.step == 0 and game.lap() == 1 and game.steps_left() == 6
+  game.turn_by(7)
+  game.swap()
+  expect game.is_out_of_laps() and game.lap() == 1 and game.step == 6 and game.swaps.is_empty()
+  game.turn_back()
+  expect not game.is_out_of_laps() and game.steps_left() == 1
+}
+
+test "a challenge's meeting allows one swap, which only undo can go back past" {
+  var game = challenge("bread", "beard", swaps: [4])
+  game.swap()
+  game.turn_back()
+  expect game.swaps == [4] and game.step == 4
+  game.turn_by(3)
+  game.undo()
+  expect game.letters == "BREAD".bytes and game.lap() == 1 and game.step == 4 and game.can_swap()
+}
+
+test "a spelled challenge spins home by the rest of its lap, and isn't out of laps" {
+  var earth = challenge("earth", "heart", swaps: [0, 1, 4, 5])
+  expect earth.spin_home() == 1 and earth.lap() == 1 and not earth.is_out_of_laps()
+
+  // This one's last swap is at the marks.
+  bread = challenge("bread", "beard", swaps: [4, 6])
+  expect bread.is_won() and bread.lap() == 2 and bread.stars() == 3
+}
+
+test "a challenge isn't replayed from swaps that repeat, go back or pass its allowance" {
+  bread = challenge("bread", "beard").puzzle
+  expect Game.replayed(bread, [0, 1, 11], false) is not none
+  for swaps in [[0, 0, 1], [0, 7, 1], [0, 1, 12], [4, 6, 7]] {
+    expect Game.replayed(bread, swaps.map(it => Size(it)), false) is none
+  }
+}
+
 type Move = turn | turn_back | swap | undo | hint
 
 test "from any muddle, following the hints spells the target" (moves: List<Move>) {
