@@ -82,7 +82,7 @@ fn advice() -> Text {
   }
 
   if play.game.is_spelled() { return "That spells {target}!" }
-  if play.game.hint is some(pair) { return advice_for_hint(pair) }
+  if play.game.hinted_pair() is some(pair) { return advice_for_hint(pair) }
   if play.is_paused {
     return "The wheels are paused. Turn them by hand, and take your time."
   }

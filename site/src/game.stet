@@ -1,5 +1,6 @@
 // One attempt at a puzzle.
-import ./finishes { is_in_order }
+import ./finishes { best_finish, is_in_order }
+import ./hints { Hint, after_going_back, is_true_in_challenge }
 import ./puzzle { Puzzle }
 import ./scores { Scores, Stars, stars_for }
 import ./search { LongRoute, Route, followed, is_swaps_away, shortest_route }
@@ -14,7 +15,7 @@ pub type Game {
   // counts on through the laps.
   pub readonly step: Size = 0,
   pub readonly swaps: Route = [],
-  pub readonly hint: Pair? = none,
+  pub readonly hint: Hint? = none,
   pub readonly was_hinted: Bool = false,
 }
   claim if @puzzle.end is some(end) {
@@ -26,8 +27,15 @@ pub type Game {
   // The letters are always the first word's, and only the swaps that are counted have moved them.
   claim @letters.size == @puzzle.start.size and is_permutation(@letters, @puzzle.start)
   claim @letters == followed(@puzzle.wheels, @puzzle.start, @swaps)
-  // A hint is never shown for free, or left over from before the letters moved.
-  claim if @hint is some(pair) { @was_hinted and is_best_swap(@puzzle, @letters, pair) }
+  // A hint is never shown for free, or left showing once it's no longer true.
+  claim if @hint is some(shown) {
+    @was_hinted
+      and if @puzzle.end is none {
+        shown is :swap_at(at) and is_best_swap(@puzzle, @letters, @puzzle.wheels.pair_at(at))
+      } else {
+        is_true_in_challenge(shown, @puzzle, @swaps, @step)
+      }
+  }
 
 // Each swap is at a step of the lap, or in a challenge at an ever later meeting within the
 // allowance. None comes after the word is spelled.
@@ -183,18 +191,21 @@ spec fn is_next(played: Puzzle, earlier: Int, later: Int) -> Bool {
 // Turns the wheels on by one letter. Once the game is won or out of laps, they stay at their marks.
 pub fn Game.turn(edit self) {
   claim never panics
-  claim identical(self, Game { ..old self, step: @step })
+  claim identical(self, Game { ..old self, step: @step, hint: @hint })
+  claim if @puzzle.end is none { @hint == old @hint }
   claim if old @is_won() { identical(self, old self) and @is_won() }
   claim if old @is_out_of_laps() { identical(self, old self) }
   claim if not old @is_won() and not old @is_out_of_laps() { is_next(@puzzle, old @step, @step) }
 
   if @is_won() or @is_out_of_laps() { return }
   @step = if @puzzle.end is none { (@step + 1) % @puzzle.wheels.lap() } else { @step + 1 }
+  if @puzzle.end is not none and @hint is some(:swap_at(at)) and at < @step { @hint = none }
 }
 
 pub fn Game.turn_back(edit self) {
   claim never panics
-  claim identical(self, Game { ..old self, step: @step })
+  claim identical(self, Game { ..old self, step: @step, hint: @hint })
+  claim if @puzzle.end is none { @hint == old @hint }
   claim if old @is_won() { identical(self, old self) and @is_won() }
   claim if old @can_turn_back() {
     is_next(@puzzle, @step, old @step)
@@ -202,9 +213,12 @@ pub fn Game.turn_back(edit self) {
     identical(self, old self)
   }
 
-  // Only ordinary play can go back from step 0.
-  if @can_turn_back() {
-    @step = if @step == 0 { @puzzle.wheels.lap() - 1 } else { @step - 1 }
+  if not @can_turn_back() { return }
+  if @puzzle.end is none {
+    @step = (@step - 1).floor_mod(@puzzle.wheels.lap())
+  } else {
+    @step -= 1
+    @hint = after_going_back(@hint, @swaps.size, @step)
   }
 }
 
@@ -270,7 +284,7 @@ pub fn Game.undo(edit self) {
   if @is_spelled() { return }
   @step = @swaps.pop() else return
   @letters = @puzzle.wheels.swapped(@letters, @step)
-  @hint = none
+  @hint = after_going_back(@hint, @swaps.size, @step)
 }
 
 spec fn brings_nearer(split: Wheels, letters: Letters, target: Letters, step: Size) -> Bool {
@@ -295,25 +309,57 @@ pub fn Game.show_hint(edit self) {
   claim if old @is_spelled() { identical(self, old self) } else { @hint is not none }
 
   if @is_spelled() or @hint is not none { return }
-  @hint = @best_swap()
+  @hint = if @puzzle.end is none {
+    @best_swap().map(step => Hint.swap_at(step))
+  } else {
+    @challenge_hint()
+  }
+
   @was_hinted = true
 }
 
-// The first swap of a shortest way from here to the target.
-fn Game.best_swap(self) -> Pair? {
+pub fn Game.hinted_pair(self) -> Pair? {
+  if @hint is some(:swap_at(at)) { @puzzle.wheels.pair_at(at) } else { none }
+}
+
+// How many swaps a hint says to undo, and then how many steps to turn back.
+pub fn Game.way_back(self) -> (Int, Int)? {
+  :back_to(count, at) = try @hint else return none
+  (@swaps.size - count, (@swaps.get(count) else @step) - at)
+}
+
+// The best way to spell a challenge's target in the steps that are left.
+fn Game.finish(self) -> Route? {
+  from = if @is_meeting_used() { @step + 1 } else { @step }
+  best_finish(@puzzle.wheels, @letters, @puzzle.target, from, try @puzzle.end)
+}
+
+fn Game.challenge_hint(self) -> Hint {
+  if @finish() is some(route) { return :swap_at(route[0]) }
+
+  // This ends at the start if not before, since every challenge can be won.
+  var rewound = copy self
+  loop {
+    if rewound.can_turn_back() { rewound.turn_back() } else { rewound.undo() }
+    if rewound.finish() is not none { return :back_to(rewound.swaps.size, rewound.step) }
+  }
+}
+
+// The step of the first swap on a shortest way from here to the target, in ordinary play.
+fn Game.best_swap(self) -> Size? {
   spec split = @puzzle.wheels
   claim terminates
   claim never panics
 
   // No muddle is a dead end.
   claim (result is none) == @is_spelled()
-  claim if result is some(pair) { is_best_swap(@puzzle, @letters, pair) }
+  claim if result is some(step) { is_best_swap(@puzzle, @letters, split.pair_at(step)) }
 
   prove followed(split, @letters, []) == @letters
   proof there_is_a_way_on(split, @puzzle.start, @swaps, @puzzle.solution)
   route = try shortest_route(@puzzle.wheels, @letters, @puzzle.target)
   proof first_swap_brings_nearer(split, @letters, @puzzle.target, route)
-  @puzzle.wheels.pair_at(try route.first())
+  route.first()
 }
 
 // How far the drawn object has changed. It's 0 at the start and 1 when every letter is right, and

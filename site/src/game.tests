@@ -131,7 +131,50 @@ test "a challenge isn't replayed from swaps that repeat, go back or pass its all
   }
 }
 
+test "a challenge's hint is the soonest best swap, and goes once its meeting has passed" {
+  var game = challenge("bread", "beard")
+  game.show_hint()
+  game.turn_by(4)
+  expect game.hint == Hint.swap_at(4) and game.hinted_pair() == game.meeting()
+  game.turn()
+  expect game.hint is none and game.was_hinted
+}
+
+test "a challenge's hint goes when a step is given back" {
+  var game = challenge("bread", "beard")
+  game.turn()
+  game.show_hint()
+  game.turn_back()
+  expect game.hint is none
+}
+
+test "the way back counts down as it's followed, and up if the wheels turn on" {
+  var earth = challenge("earth", "heart", swaps: [0, 2, 3])
+  earth.show_hint()
+  earth.turn()
+  for undos in [2, 1] {
+    expect earth.way_back() == some((undos, 1)) and earth.hinted_pair() is none
+    earth.undo()
+  }
+
+  expect earth.way_back() == some((0, 1))
+  earth.turn()
+  expect earth.way_back() == some((0, 2))
+  for _ in 0..2 { earth.turn_back() }
+  expect earth.hint is none and earth.finish() == some([1, 4, 5])
+}
+
 type Move = turn | turn_back | swap | undo | hint
+
+fn Game.make(edit self, move: Move) {
+  match move {
+    :turn => @turn()
+    :turn_back => @turn_back()
+    :swap => @swap()
+    :undo => @undo()
+    :hint => @show_hint()
+  }
+}
 
 test "from any muddle, following the hints spells the target" (moves: List<Move>) {
   (start, target) = each(
@@ -142,24 +185,37 @@ test "from any muddle, following the hints spells the target" (moves: List<Move>
     ("stressed", "desserts"),
   )
   var game = Game(Puzzle.between(start, target))
-  for move in moves {
-    match move {
-      :turn => game.turn()
-      :turn_back => game.turn_back()
-      :swap => game.swap()
-      :undo => game.undo()
-      :hint => game.show_hint()
-    }
-  }
+  for move in moves { game.make(move) }
 
   shortest =
     shortest_route(game.puzzle.wheels, game.letters, game.puzzle.target) else panic("stuck")
   for _ in shortest {
     game.show_hint()
-    hint = game.hint else panic("no hint")
+    hint = game.hinted_pair() else panic("no hint")
     while game.meeting() != hint { game.turn() }
     game.swap()
   }
 
   expect game.is_spelled() and game.best_swap() is none
+}
+
+test "from any muddle in a challenge, following the hints spells the target" (moves: List<Move>) {
+  (start, target) = each(("earth", "heart"), ("lemons", "melons"), ("rescue", "secure"))
+  var game = challenge(start, target)
+  for move in moves { game.make(move) }
+
+  game.show_hint()
+  if game.way_back() is some((undos, steps)) {
+    for _ in 0..undos { game.undo() }
+    for _ in 0..steps { game.turn_back() }
+  }
+
+  while not game.is_spelled() {
+    game.show_hint()
+    hint = game.hinted_pair() else panic("no swap is hinted")
+    while game.meeting() != hint or not game.can_swap() { game.turn() }
+    game.swap()
+  }
+
+  expect game.swaps.size >= game.puzzle.par()
 }

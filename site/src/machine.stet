@@ -21,7 +21,7 @@ pub view Machine() {
       <g
         class="tile"
         class.right={play.game.is_right(place)}
-        class.hinted={play.game.hint?.has(place) else false}
+        class.hinted={play.game.hinted_pair()?.has(place) else false}
         transform="translate({tile_center(@layout, place, @steps).svg()})"
       >
         <circle class="edge" cy="3" r={@layout.tile_radius}/>

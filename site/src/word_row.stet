@@ -29,7 +29,7 @@ pub view WordRow() {
       <g
         class="tile"
         class.right={play.game.is_right(place)}
-        class.hinted={play.game.hint?.has(place) else false}
+        class.hinted={play.game.hinted_pair()?.has(place) else false}
         class.meeting={play.game.meeting().has(place) and not play.game.is_spelled()}
         transform="translate({tile_center(place).svg()})"
       >
