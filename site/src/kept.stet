@@ -1,28 +1,37 @@
 // The one unfinished round that the browser keeps.
 import json { Json }
 import ./game { Game, can_be_played }
-import ./puzzle { Puzzle, word }
+import ./puzzle { Mode, Puzzle, word }
 import ./search { Route }
 
 // This has no letters. They're worked out from the swaps, so the two can't disagree.
-pub data KeptRound { start: Text, target: Text, swaps: Route, was_hinted: Bool }
+pub data KeptRound {
+  start: Text,
+  target: Text,
+  swaps: Route,
+  was_hinted: Bool,
+  mode: Mode = :ordinary,
+}
+
 KeptRound is Json
 
 fn KeptRound.is_of(self, played: Puzzle) -> Bool {
-  @start == word(played.start) and @target == word(played.target)
+  @start == word(played.start) and @target == word(played.target) and @mode == played.mode()
 }
 
 // This is none if the words can't be played.
 pub fn KeptRound.puzzle(self) -> Puzzle? {
-  Puzzle.between(@start, @target) catch _ { return none }
+  Puzzle.between(@start, @target).in_mode(@mode) catch _ { return none }
 }
 
-// This is none if the round is of other words, makes no sense or is already spelled.
+// This is none if the round is of other words or the other mode, makes no sense or is already
+// spelled.
 pub fn KeptRound.resumed(self, played: Puzzle) -> Game? {
   claim never panics
   claim if result is some(back) {
     @is_of(played)
       and identical(back.puzzle, played)
+      and back.puzzle.mode() == @mode
       and not back.is_spelled()
       and back.swaps == @swaps
       and back.was_hinted == @was_hinted
@@ -45,14 +54,21 @@ pub fn to_keep(latest: Game, earlier: KeptRound?) -> KeptRound? {
       and back.was_hinted == latest.was_hinted
   }
 
-  // A spelled word clears its own round, but not one of other words, which another tab has begun.
+  // A spelled word clears its own round, but not one of other words or the other mode, which
+  // another tab has begun.
   claim if latest.is_spelled() {
     result == if earlier is some(round) and not round.is_of(latest.puzzle) { earlier } else { none }
   }
 
   Game { puzzle: played, swaps, was_hinted, .. } = latest
   if not latest.is_spelled() {
-    return KeptRound { start: word(played.start), target: word(played.target), swaps, was_hinted }
+    return KeptRound {
+      start: word(played.start),
+      target: word(played.target),
+      swaps,
+      was_hinted,
+      mode: played.mode(),
+    }
   }
 
   if (try earlier).is_of(played) { none } else { earlier }

@@ -29,3 +29,15 @@ test "a spelled word clears just its own round" {
   expect to_keep(spelled, lemon_after([0])) is none and to_keep(spelled, none) is none
   expect to_keep(spelled, other) == other
 }
+
+test "the same words in the other mode are another round" {
+  challenge = lemon().in_mode(:laps)
+  (ordinary, in_laps) = (lemon_after([0]), KeptRound { ..lemon_after([0]), mode: :laps })
+  expect ordinary.resumed(challenge) is none and in_laps.resumed(lemon()) is none
+  expect in_laps.puzzle() == challenge
+  for (played, own, other) in [(lemon(), ordinary, in_laps), (challenge, in_laps, ordinary)] {
+    expect to_keep(own.resumed(played) else panic("it wasn't resumed"), other) == own
+    spelled = Game.replayed(played, [3], false) else panic("it wasn't replayed")
+    expect to_keep(spelled, own) is none and to_keep(spelled, other) == other
+  }
+}

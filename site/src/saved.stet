@@ -6,6 +6,10 @@ import ./preferences { Pace, Preferences }
 import ./scores { Scores, read_scores }
 
 live scores_slot = storage.slot("lemon-into-melon.scores", Scores {}, from_text: read_scores)
+
+live challenge_scores_slot =
+  storage.slot("lemon-into-melon.challenge-scores", Scores {}, from_text: read_scores)
+
 live preferences_slot = storage.slot("lemon-into-melon.preferences", Preferences {})
 
 // This is saved at every swap, so a notice of each failure would get in the way of play.
@@ -13,9 +17,26 @@ live round_slot = storage.slot<KeptRound?>("lemon-into-melon.round", none, shows
 
 pub live kept_round = @round_slot.value
 pub live scores = @scores_slot.value
+pub live challenge_scores = @challenge_scores_slot.value
 pub live preferences = @preferences_slot.value
 
-pub fn record(played: Game) { @scores_slot.change(it => played.record_win(edit it)) }
+pub fn record(played: Game) {
+  // A win in one mode never changes the other's stars.
+  claim if played.puzzle.mode() == :laps { record_ordinary never called }
+  claim if played.puzzle.mode() == :ordinary { record_challenge never called }
+  claim never uses Storage.set except [record_ordinary, record_challenge]
+
+  match played.puzzle.mode() {
+    :ordinary => record_ordinary(played)
+    :laps => record_challenge(played)
+  }
+}
+
+fn record_ordinary(played: Game) { @scores_slot.change(it => played.record_win(edit it)) }
+
+fn record_challenge(played: Game) {
+  @challenge_scores_slot.change(it => played.record_win(edit it))
+}
 
 pub fn keep(played: Game) { @round_slot.change(it => it = to_keep(played, it)) }
 

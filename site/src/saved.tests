@@ -7,6 +7,7 @@ with test_tabs
 
 const round_key = "lemon-into-melon.round"
 const scores_key = "lemon-into-melon.scores"
+const challenge_scores_key = "lemon-into-melon.challenge-scores"
 
 test "a round comes back paused at its last swap, and its swaps can be undone" {
   tab = open_paused()
@@ -144,4 +145,37 @@ test "if the browser can't save, play goes on just as it does in one that can" {
   swap(full, "AE")
   wait(2s)
   expect in_row(full) == "BEARD" and full.count(css(".prize .earned")) == 3
+}
+
+fn kept_bread(swaps: Str, mode: Str = `"laps"`) -> Text {
+  `{"start":"bread","target":"beard","was_hinted":false,"swaps":` + swaps + `,"mode":` + mode + "}"
+}
+
+test "a kept challenge can be won, and its stars are saved apart" {
+  earned = `{"best":{"bread into beard":1}}`
+  tab = open_paused()
+  tab.store(:local, scores_key, earned)
+  tab.store(:local, round_key, kept_bread("[4]"))
+  tab.reload()
+  swap(tab, "AE")
+  expect tab.stored(:local, challenge_scores_key) == `{"best":{"bread into beard":3}}`
+  expect tab.stored(:local, scores_key) == earned
+}
+
+test "a kept challenge whose swaps break its rules is ignored, as is an unknown mode" {
+  broken = each(
+    kept_bread("[4,4]"),
+    kept_bread("[4,3]"),
+    kept_bread("[4,12]"),
+    kept_bread("[4,6]"),
+    kept_bread("[4]", mode: `"timed"`),
+  )
+  tab = open_blank_tab()
+  tab.store(:local, round_key, kept_bread("[4,11]"))
+  tab.visit("/")
+  expect in_row(tab) == "DAERB"
+
+  tab.store(:local, round_key, broken)
+  tab.visit("/")
+  expect in_row(tab) == "LEMON" and tab.stored(:local, challenge_scores_key) is none
 }
