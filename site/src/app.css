@@ -1,5 +1,5 @@
 .page {
-  --picture-height: max(9rem, 100dvh - 25rem);
+  --picture-height: max(9rem, 100dvh - 26.5rem);
   --machine-height: max(13rem, 100dvh - 20rem);
   display: grid;
   grid-template-rows: auto 1fr;
@@ -35,7 +35,7 @@ main {
 
 .object {
   display: grid;
-  padding: 1.25rem;
+  padding: 0.75rem 1.25rem 1.25rem;
   border-radius: 1.75rem;
   background: #fffdf6;
   box-shadow: 0 0 0 1px #20372c14, 0 1rem 2.5rem -1rem #6b520a40;
@@ -67,7 +67,7 @@ main {
   nav button { padding-inline: 0.6rem; }
 }
 
-/* On an upright screen, the tally moves beside the picture so that the whole game fits. */
+/* On an upright screen, the switch and the tally move beside the picture so that the whole game fits. */
 @media (max-width: 56rem) and (orientation: portrait), (max-width: 34rem) {
   .page {
     --picture-height: max(6.5rem, 19dvh);
@@ -80,13 +80,13 @@ main {
   main { grid-template-columns: minmax(0, 1fr); align-content: space-evenly; gap: 0.25rem; }
 
   .object {
-    grid-template-columns: 3fr 2fr;
+    grid-template-columns: auto minmax(0, 1fr) auto;
     align-items: center;
-    padding: 0.25rem 0.75rem 0.5rem;
+    padding: 0.25rem max(0.75rem, 14vw - 3rem) 0.5rem;
     border-radius: 1.25rem;
   }
 
-  .object :global(.word) { grid-area: 2 / 1 / 3 / 3; }
+  .object :global(.word) { grid-area: 2 / 1 / 3 / 4; }
   .works { gap: 0.25rem; }
 
   .tally {
@@ -94,7 +94,7 @@ main {
     gap: 0.4rem;
     max-width: 10rem;
     margin: 0;
-    padding: 0 0.5rem 0 0;
+    padding: 0;
     border: 0;
   }
 
@@ -128,7 +128,7 @@ main {
 /* On a phone that's on its side, the wheels and their button have to stay in view together. */
 @media (max-height: 32rem) and (orientation: landscape) {
   .page {
-    --picture-height: 34dvh;
+    --picture-height: calc(34dvh - 2rem);
     --word-height: 24dvh;
     --machine-height: 48dvh;
     padding-block: 0.25rem;

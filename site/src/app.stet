@@ -6,6 +6,7 @@ import ./controls { Controls }
 import ./gallery { Gallery }
 import ./game { Game }
 import ./help { Help }
+import ./lap_bar { LapBar }
 import ./machine { Machine }
 import ./maker { Maker }
 import ./panels { Panel, PanelFrame }
@@ -55,6 +56,7 @@ view Page() {
     </header>
     <main>
       <section class="object" aria-label="The word so far">
+        <LapBar/>
         <Picture key={play.game.puzzle.title()}/>
         <WordRow/>
         <Tally/>

@@ -98,15 +98,15 @@ test "on a small phone, the button and all six tools are on the screen" {
 
 fn expect_all_in_view(tab: BrowserTab, width: Int, height: Int) {
   parts = tab.bounding_boxes(
-    css("hgroup, nav, .picture, .tally, .word, .machine, .controls > p, .main-row > *, .tool")
+    css("hgroup, nav, .lap-bar, .picture, .tally, .word, .machine, .controls > p, .main-row > *, .tool")
   )
-  expect parts.size == 15
+  expect parts.size == 16
   for i, part in parts {
     expect is_on_screen(part, width, height)
     expect parts[..i].filter(other => other.overlaps(part)).is_empty()
   }
 
-  expect not tab.overflows_horizontally(css("html, hgroup, .tally, .big, .tool"))
+  expect not tab.overflows_horizontally(css("html, hgroup, .lap-bar, .tally, .big, .tool"))
   expect is_on_screen(tab.bounding_box(css(".page")), width, height)
   title = tab.bounding_box(css("h1"))
   expect title.y + title.height + 4.0 <= tab.bounding_box(css(".object")).y

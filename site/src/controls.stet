@@ -15,7 +15,8 @@ pub view Controls() {
       <button
         class="big"
         class.onward={play.is_over}
-        aria-disabled={@is_spelled and not play.is_over}
+        class.spent={not @is_spelled and not play.game.can_swap()}
+        aria-disabled={not play.game.can_swap() and not play.is_over}
         on.click={click_big(event)}
       >
         {big_label()}
@@ -24,9 +25,13 @@ pub view Controls() {
       if play.is_over { <div class="prize"><StarRow earned={play.stars}/></div> }
     </div>
     <div class="tools">
-      <Tool command={:turn_back} disabled={@is_spelled}><Icon name={icons.step_back}/></Tool>
+      <Tool command={:turn_back} disabled={not play.can_turn_back}>
+        <Icon name={icons.step_back}/>
+      </Tool>
       <Tool command={:pause} aria-pressed={play.is_paused}><Icon name={icons.pause}/></Tool>
-      <Tool command={:turn_ahead} disabled={@is_spelled}><Icon name={icons.step_forward}/></Tool>
+      <Tool command={:turn_ahead} disabled={not play.can_turn_ahead}>
+        <Icon name={icons.step_forward}/>
+      </Tool>
       <Tool command={:undo} disabled={not play.can_undo}><Icon name={icons.undo_2}/></Tool>
       <Tool command={:restart}><Icon name={icons.rotate_ccw}/></Tool>
       <Tool command={:hint} disabled={@is_spelled}><Icon name={icons.lightbulb}/></Tool>
@@ -41,9 +46,12 @@ fn click_big(event: PointerEvent) {
 }
 
 view ComingUp() {
+  // The meeting at the end of a challenge is too late for a swap.
+  live count = if play.game.steps_left() is some(steps) { min(3, steps - 1) } else { 3 }
+
   <p class="coming">
-    "then"
-    for ahead in 1..=3 {
+    if @count > 0 { "then" } else if @count == 0 { "This is the last meeting." }
+    for ahead in 1..=@count {
       <span>{letters_at(play.game.puzzle.wheels.pair_at(play.game.step + ahead), "·")}</span>
     }
   </p>
@@ -72,6 +80,8 @@ fn big_label() -> Text {
   }
 
   if play.game.is_spelled() { return "Heading home…" }
+  if play.game.is_out_of_laps() { return "Out of laps" }
+  if play.game.is_meeting_used() { return "Swapped" }
   "Swap {letters_at(play.game.meeting(), "and")}"
 }
 
@@ -83,8 +93,13 @@ fn advice() -> Text {
 
   if play.game.is_spelled() { return "That spells {target}!" }
   if play.game.hinted_pair() is some(pair) { return advice_for_hint(pair) }
+  if play.game.is_out_of_laps() { return "Out of laps. Go back, restart or ask for a hint." }
   if play.is_paused {
     return "The wheels are paused. Turn them by hand, and take your time."
+  }
+
+  if play.mode == :laps {
+    return "Spell {target} before the laps run out. Each meeting allows one swap."
   }
 
   "Spell {target}. Each press trades the two letters where the wheels touch."
@@ -101,7 +116,11 @@ fn advice_for_hint(hinted: Pair) -> Text {
 }
 
 fn verdict() -> Text {
-  if play.stars == most_stars { return "That's par, and it can't be done in fewer!" }
+  if play.stars == most_stars {
+    laps = play.game.puzzle.allowance() else return "That's par, and it can't be done in fewer!"
+    return "That's par, the fewest that can do it in {laps.with_noun("lap", "laps")}!"
+  }
+
   if play.game.over_par() == 0 {
     return "That's par. Do it without a hint for the third star."
   }

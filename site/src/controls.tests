@@ -125,6 +125,8 @@ test "holding any key but an arrow does just what one press does" {
     ("space", "Rounds"),
     ("enter", big),
     ("enter", "Pause"),
+    ("space", "Lap challenge"),
+    ("enter", "Lap challenge"),
     ("enter", "Rounds"),
     ("enter", "Your own words"),
     ("enter", "How to play"),

@@ -42,3 +42,17 @@ pub fn choose_round(tab: BrowserTab, title: Str) {
 }
 
 pub fn shows_paused(tab: BrowserTab) -> Bool { tab.attribute("Pause", "aria-pressed") == "true" }
+
+// The lap and the steps left, or nothing in ordinary play.
+pub fn laps(tab: BrowserTab) -> Text { tab.texts(css(".lap-bar p > *")).join(", ") }
+
+pub fn press_all(tab: BrowserTab, keys: Str) {
+  for key in keys.split(' ') { tab.press(key) }
+}
+
+pub fn open_challenge(title: Str = "lemon into melon") -> BrowserTab {
+  tab = open_paused()
+  tab.click("Lap challenge")
+  choose_round(tab, title)
+  tab
+}

@@ -93,7 +93,7 @@ view Gate() {
 
   <rect
     class="gate"
-    class.shut={play.game.is_spelled()}
+    class.shut={play.game.is_spelled() or play.game.is_out_of_laps()}
     x={left.x - reach}
     y={left.y - reach + 1.0}
     width={right.x - left.x + 2.0 * reach}

@@ -15,7 +15,7 @@ pub view Maker() {
       return
     }
 
-    play.begin_own_words(made)
+    play.begin_own_words(made.in_mode(play.mode))
     panels.close()
   }
 

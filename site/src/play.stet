@@ -16,17 +16,20 @@ pub var game = Game(rounds.first_to_play(saved.scores).puzzle())
 pub var motion = at_the_marks
 pub var is_paused = Window.matches_media("(prefers-reduced-motion: reduce)")
 
+pub live mode = @game.puzzle.mode()
 pub live position = rounds.position_of(@game.puzzle)
 pub live following = if @position is some(i) { rounds.built_in.get(i + 1) } else { none }
 
 // The round is over once the wheels are seen to be home.
 pub live is_over = @game.is_won() and @motion.is_settled()
-live is_driven = not @is_paused and panels.current is none and not @game.is_spelled()
+pub live can_turn_ahead = not @game.is_spelled() and not @game.is_out_of_laps()
+pub live can_turn_back = not @game.is_spelled() and @game.can_turn_back()
+live is_driven = not @is_paused and panels.current is none and @can_turn_ahead
 pub live stars = @game.stars()
 pub live can_undo = not @game.is_spelled() and not @game.swaps.is_empty()
 
 pub fn swap() {
-  if @game.is_spelled() { return }
+  if not @game.can_swap() { return }
   @motion.trade(@game.meeting())
   right_before = @game.right_count()
   @game.swap()
@@ -41,6 +44,7 @@ pub fn swap() {
 
 pub fn undo() {
   if not @can_undo { return }
+  pause_if_out_of_laps()
   step_before = @game.step
   @game.undo()
   saved.keep(@game)
@@ -49,15 +53,21 @@ pub fn undo() {
 }
 
 pub fn turn_ahead() {
-  if @game.is_spelled() { return }
+  if not @can_turn_ahead { return }
   @game.turn()
   @motion.glide(1)
 }
 
 pub fn turn_back() {
-  if @game.is_spelled() { return }
+  if not @can_turn_back { return }
+  pause_if_out_of_laps()
   @game.turn_back()
   @motion.glide(-1)
+}
+
+// Otherwise the wheels would run straight out of laps again.
+fn pause_if_out_of_laps() {
+  if @game.is_out_of_laps() { @is_paused = true }
 }
 
 pub fn toggle_pause() {
@@ -73,7 +83,7 @@ pub fn show_hint() {
 
 pub fn begin_round(round: Round) {
   clear_address()
-  begin(round.puzzle())
+  begin(round.puzzle().in_mode(@mode))
 }
 
 pub fn begin_own_words(words: Puzzle) {
@@ -88,6 +98,10 @@ fn begin(chosen: Puzzle) {
 }
 
 pub fn restart() { begin(copy @game.puzzle) }
+
+pub fn switch_mode() {
+  begin(@game.puzzle.in_mode(if @mode == :laps { :ordinary } else { :laps }))
+}
 
 pub fn next_round() {
   if @following is some(round) { begin_round(round) } else { panels.open(:rounds) }
@@ -140,7 +154,12 @@ task animate {
 
 fn advance(seconds: F64) {
   @motion.settle(seconds, @game.puzzle.wheels.lap())
-  if @is_driven and @motion.drive(seconds, saved.preferences.pace.seconds_a_step) { @game.turn() }
+  if @is_driven and @motion.drive(seconds, saved.preferences.pace.seconds_a_step) {
+    @game.turn()
+
+    // The step changes halfway to its meeting, so the wheels still have to reach their marks.
+    if @game.is_out_of_laps() { @motion.glide(0) }
+  }
 
   // There's nothing left to decide, so the rest of the lap goes by quickly.
   if @game.is_spelled() and @motion.flight is none and not @game.is_won() {

@@ -19,7 +19,7 @@ pub view WordRow() {
   >
     <Tray first={0} last={@split - 1} class="lemon"/>
     <Tray first={@split} last={@size - 1} class="melon"/>
-    if not play.game.is_spelled() { <Bridge/> }
+    if play.game.can_swap() { <Bridge/> }
     for place, letter in play.game.puzzle.target key place {
       <text class="goal" class.met={play.game.is_right(place)} x={slot(place).x} y="64">
         "{Char(letter)}"
@@ -30,7 +30,7 @@ pub view WordRow() {
         class="tile"
         class.right={play.game.is_right(place)}
         class.hinted={play.game.hinted_pair()?.has(place) else false}
-        class.meeting={play.game.meeting().has(place) and not play.game.is_spelled()}
+        class.meeting={play.game.meeting().has(place) and play.game.can_swap()}
         transform="translate({tile_center(place).svg()})"
       >
         <rect class="face" x="-24" y="-26" width="48" height="52" rx="11"/>

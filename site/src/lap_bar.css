@@ -1,0 +1,56 @@
+.lap-bar {
+  display: flex;
+  flex-wrap: wrap;
+  align-items: center;
+  justify-content: space-between;
+  gap: 0 0.5rem;
+  font-size: 0.9rem;
+}
+
+button {
+  display: flex;
+  align-items: center;
+  gap: 0.5rem;
+  width: auto;
+  min-height: 2rem;
+  font-size: inherit;
+  touch-action: manipulation;
+}
+
+.track { flex: none; width: 2.25rem; padding: 2px; border-radius: 1rem; background: #7b8a82; }
+[aria-checked="true"] .track { background: var(--leaf); }
+
+.track::before {
+  content: "";
+  display: block;
+  width: 1rem;
+  height: 1rem;
+  border-radius: 50%;
+  background: #fff;
+  transition: translate 0.15s;
+}
+
+[aria-checked="true"] .track::before { translate: calc(1.25rem - 4px); }
+
+button, p { white-space: nowrap; }
+p { display: flex; gap: 0 0.6rem; margin: 0; font-variant-numeric: tabular-nums; }
+.out { color: #b3322c; }
+
+/* Where the card is narrow, the lap goes above the steps. */
+@media (max-width: 72rem) {
+  p { flex-direction: column; line-height: 1.1; }
+}
+
+/* On an upright screen, it stands beside the picture and takes no height from the wheels. */
+@media (max-width: 56rem) and (orientation: portrait), (max-width: 34rem) {
+  .lap-bar {
+    display: grid;
+    grid-template-rows: auto 2.4em;
+    gap: 0.15rem;
+    font-size: clamp(0.78rem, 3.4vw, 1rem);
+    line-height: 1.2;
+  }
+
+  button { flex-direction: column; align-items: start; gap: 0.2rem; padding-block: 0.2rem; }
+  p { line-height: inherit; }
+}
