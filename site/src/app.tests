@@ -1,5 +1,5 @@
 import test_tabs { BoundingBox, BrowserTab, css, open_tab, role, wait }
-import ./helpers { in_row, meeting, on_wheels, open_paused, swap, tally }
+import ./helpers { in_row, meeting, on_wheels, open_paused, press_all, status, swap, tally }
 
 with test_tabs
 
@@ -98,7 +98,9 @@ test "on a small phone, the button and all six tools are on the screen" {
 
 fn expect_all_in_view(tab: BrowserTab, width: Int, height: Int) {
   parts = tab.bounding_boxes(
-    css("hgroup, nav, .lap-bar, .picture, .tally, .word, .machine, .controls > p, .main-row > *, .tool")
+    css(
+      "hgroup, nav, .lap-bar, .picture, .tally, .word, .machine, .controls > p, .main-row > *, .tool"
+    )
   )
   expect parts.size == 16
   for i, part in parts {
@@ -132,6 +134,36 @@ test "from the start to a win, the whole game is in view, and nothing overlaps" 
   while tab.is_enabled("Hint") {
     tab.press("h")
     expect_all_in_view(tab, width, height)
+    while tab.count(css(".meeting.hinted")) < 2 { tab.press("right") }
+    tab.press("space")
+  }
+
+  wait(3s)
+  expect_all_in_view(tab, width, height)
+}
+
+test "in a challenge too, the whole game is in view, whatever it has to say" {
+  set_time_limit(120s)
+  (width, height) = each((320, 568), (360, 640), (375, 667), (390, 800), (768, 1024), (1280, 650))
+  tab = open_paused("/?turn=teardrop&into=predator")
+  tab.set_frame_rate(10)
+  tab.resize(width, height)
+  tab.click("Lap challenge")
+  for keys in ["p", "p h", "right right right space right space h"] {
+    press_all(tab, keys)
+    expect_all_in_view(tab, width, height)
+  }
+
+  expect status(tab).contains("Undo 2 swaps, then turn back")
+  while tab.is_enabled("Turn ahead") {
+    tab.press("space")
+    tab.press("right")
+  }
+
+  expect_all_in_view(tab, width, height)
+  tab.press("r")
+  while tab.is_enabled("Hint") {
+    tab.press("h")
     while tab.count(css(".meeting.hinted")) < 2 { tab.press("right") }
     tab.press("space")
   }

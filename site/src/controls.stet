@@ -93,6 +93,7 @@ fn advice() -> Text {
 
   if play.game.is_spelled() { return "That spells {target}!" }
   if play.game.hinted_pair() is some(pair) { return advice_for_hint(pair) }
+  if play.game.way_back() is some((undos, steps)) { return advice_for_way_back(undos, steps) }
   if play.game.is_out_of_laps() { return "Out of laps. Go back, restart or ask for a hint." }
   if play.is_paused {
     return "The wheels are paused. Turn them by hand, and take your time."
@@ -113,6 +114,14 @@ fn advice_for_hint(hinted: Pair) -> Text {
   }
 
   "Swap the blue {letters} when they meet."
+}
+
+fn advice_for_way_back(undos: Int, steps: Int) -> Text {
+  (swaps, distance) = (undos.with_noun("swap", "swaps"), steps.with_noun("step", "steps"))
+  problem = if play.game.is_out_of_laps() { "Out of laps." } else { "It can't be finished from here." }
+  if undos == 0 { return "{problem} Turn back {distance}." }
+  if steps == 0 { return "{problem} Undo {swaps}." }
+  "{problem} Undo {swaps}, then turn back {distance}."
 }
 
 fn verdict() -> Text {

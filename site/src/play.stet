@@ -76,9 +76,13 @@ pub fn toggle_pause() {
 }
 
 pub fn show_hint() {
-  if @game.is_spelled() or @game.hint is not none { return }
-  @game.show_hint()
-  saved.keep(@game)
+  if @game.is_spelled() { return }
+  if @game.hint is none {
+    @game.show_hint()
+    saved.keep(@game)
+  }
+
+  if @game.way_back() is not none and not @is_paused { toggle_pause() }
 }
 
 pub fn begin_round(round: Round) {

@@ -1,0 +1,64 @@
+import test_tabs { css, wait }
+import ./helpers { in_row, laps, open_challenge, press_all, shows_paused, status, swap, tally }
+
+with test_tabs
+
+test "out of laps, a hint says how far to turn back, and that costs the third star" {
+  tab = open_challenge()
+  tab.press("left")
+  expect laps(tab) == "Lap 1 of 1, 6 steps left"
+  for _ in 0..6 { tab.press("right") }
+  before = tab.screen()
+  press_all(tab, "space right")
+  expect status(tab).starts_with("Out of laps") and tab.screen() == before
+  tab.click("Hint")
+  expect status(tab) == "Out of laps. Turn back 3 steps."
+  press_all(tab, "left left left")
+  expect status(tab).starts_with("The wheels are paused.")
+  tab.click("Swap L and M")
+  wait(2s)
+  expect in_row(tab) == "MELON" and tab.count(css(".prize .earned")) == 2
+}
+
+test "a hint leads back to a finish, and the next goes when its meeting has passed" {
+  tab = open_challenge(title: "earth into heart")
+  press_all(tab, "space right right space right space h")
+  expect in_row(tab) == "AHETR" and tab.count(css(".hinted")) == 0
+  for (way, key) in [
+    ("Undo 2 swaps, then turn back 1 step", "u"),
+    ("Undo 1 swap, then turn back 1 step", "u"),
+    ("Turn back 1 step", "left"),
+  ] {
+    expect status(tab) == "It can't be finished from here. {way}."
+    tab.press(key)
+  }
+
+  expect in_row(tab) == "ERATH" and laps(tab) == "Lap 1 of 1, 5 steps left"
+  tab.press("h")
+  expect status(tab) == "Swap the blue E and T when they meet."
+  expect tab.texts(css(".word .hinted")) == ["E", "T"]
+  tab.press("right")
+  expect status(tab).starts_with("The wheels are paused.") and tab.count(css(".hinted")) == 0
+}
+
+test "running wheels leave a hint behind, and only a way back pauses them, each time it's asked" {
+  tab = open_challenge()
+  tab.set_frame_rate(10)
+  press_all(tab, "p h")
+  wait(4s)
+  expect tab.count(css(".hinted")) == 4 and not shows_paused(tab)
+  wait(2s)
+  expect tab.count(css(".hinted")) == 0 and laps(tab) == "Lap 1 of 1, 2 steps left"
+  press_all(tab, "h p h")
+  wait(5s)
+  expect status(tab).ends_with("Turn back 1 step.") and shows_paused(tab)
+}
+
+test "a way back still counts as a hint after a reload" {
+  tab = open_challenge()
+  press_all(tab, "right right right right h")
+  tab.reload()
+  swap(tab, "LM")
+  wait(2s)
+  expect tally(tab) == "1 1 5/5" and tab.count(css(".prize .earned")) == 2
+}
