@@ -4,11 +4,20 @@ import ./puzzle { Puzzle, word }
 
 // This fails if the address has words that can't be played.
 pub fn linked_puzzle() -> Puzzle? {
-  Puzzle.between(try router.query("turn"), router.query("into") else "")
+  ordinary = Puzzle.between(try router.query("turn"), router.query("into") else "")
+  if router.query("mode") == "laps" { ordinary.in_mode(:laps) } else { ordinary }
 }
 
 pub fn show_in_address(played: Puzzle) {
-  router.replace("?turn={word(played.start)}&into={word(played.target)}")
+  (start, target) = (word(played.start), word(played.target))
+  match played.mode() {
+    :ordinary => router.replace("?turn={start}&into={target}")
+    :laps => router.replace("?turn={start}&into={target}&mode=laps")
+  }
+}
+
+pub fn is_in_address(played: Puzzle) -> Bool {
+  router.query("turn") == word(played.start) and router.query("into") == word(played.target)
 }
 
 pub fn clear_address() {

@@ -1,7 +1,7 @@
 // The game on the screen, and all that a player can do to it.
 import widgets/toasts
 import ./game { Game }
-import ./link { clear_address, linked_puzzle, show_in_address }
+import ./link { clear_address, is_in_address, linked_puzzle, show_in_address }
 import ./motion { Flight, Motion }
 import ./panels
 import ./puzzle { Puzzle }
@@ -104,7 +104,9 @@ fn begin(chosen: Puzzle) {
 pub fn restart() { begin(copy @game.puzzle) }
 
 pub fn switch_mode() {
-  begin(@game.puzzle.in_mode(if @mode == :laps { :ordinary } else { :laps }))
+  other = @game.puzzle.in_mode(if @mode == :laps { :ordinary } else { :laps })
+  if is_in_address(other) { show_in_address(other) }
+  begin(other)
 }
 
 pub fn next_round() {
@@ -131,7 +133,7 @@ task open_linked_or_kept_round {
   }
 }
 
-// This is none if the link is to another pair.
+// This is none if the link is to another pair, or the other mode.
 fn kept_game(linked: Puzzle?) -> Game? {
   round = try saved.kept_round
   round.resumed(linked else try round.puzzle())
