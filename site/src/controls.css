@@ -34,7 +34,7 @@
 }
 
 .big.onward { background: var(--leaf); color: #fff; }
-.big.spent { background: #ece5cf; color: var(--muted-foreground); }
+.big.spent { background: #ece5cf; }
 .big:active { translate: 0 4px; box-shadow: 0 1px 0 var(--ink); }
 
 .coming {

@@ -28,4 +28,11 @@ li { margin: 0; }
 .round > svg { width: 6rem; height: 6rem; }
 
 strong { font: 700 0.85rem var(--font-heading); }
-small { display: flex; align-items: center; gap: 0.5rem; }
+small, .challenge {
+  display: flex;
+  align-items: center;
+  justify-content: space-between;
+  width: min(100%, 7rem);
+  font-size: 0.8rem;
+  white-space: nowrap;
+}

@@ -5,22 +5,29 @@ import ./picture { Stage }
 import ./play
 import ./rounds { Round, built_in }
 import ./saved
-import ./scores { most_stars }
+import ./scores { Scores, most_stars }
 import ./star_row { StarRow }
 
 pub view Gallery() {
-  live earned = built_in.sum(round => Int(saved.scores.stars(round.title)))
-
-  <p class="muted">"You have {@earned} of {built_in.size * most_stars} stars."</p>
+  <p class="muted">
+    <span>"You have {total(saved.scores)} stars."</span>
+    " "
+    <span>"In the Lap challenge, you have {total(saved.challenge_scores)}."</span>
+  </p>
   <ol class="gallery">
     for i, round in built_in key i { <li><RoundCard round={round}/></li> }
   </ol>
 }
 
+fn total(earned: Scores) -> Text {
+  "{built_in.sum(round => Int(earned.stars(round.title)))} of {built_in.size * most_stars}"
+}
+
 view RoundCard(round: Round) {
   live stars = saved.scores.stars(round.title)
+  live challenge_stars = saved.challenge_scores.stars(round.title)
   live is_current = round.title == play.game.puzzle.title()
-  live drawing = if @stars > 0 { round.after } else { round.before }
+  live drawing = if @stars + @challenge_stars > 0 { round.after } else { round.before }
 
   fn choose() {
     // Choosing the round that's under way goes back to it, and doesn't lose its swaps.
@@ -34,5 +41,9 @@ view RoundCard(round: Round) {
     </svg>
     <strong>{round.title}</strong>
     <small>"Par {round.par}" <StarRow earned={@stars}/></small>
+    <span class="challenge">
+      "In {round.allowance.with_noun("lap", "laps")}"
+      <StarRow earned={@challenge_stars}/>
+    </span>
   </button>
 }

@@ -13,6 +13,8 @@ button {
   gap: 0.5rem;
   width: auto;
   min-height: 2rem;
+  border-radius: 0.3rem;
+  outline-offset: 1px;
   font-size: inherit;
   touch-action: manipulation;
 }
