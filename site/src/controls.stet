@@ -118,7 +118,12 @@ fn advice_for_hint(hinted: Pair) -> Text {
 
 fn advice_for_way_back(undos: Int, steps: Int) -> Text {
   (swaps, distance) = (undos.with_noun("swap", "swaps"), steps.with_noun("step", "steps"))
-  problem = if play.game.is_out_of_laps() { "Out of laps." } else { "It can't be finished from here." }
+  problem = if play.game.is_out_of_laps() {
+    "Out of laps."
+  } else {
+    "It can't be finished from here."
+  }
+
   if undos == 0 { return "{problem} Turn back {distance}." }
   if steps == 0 { return "{problem} Undo {swaps}." }
   "{problem} Undo {swaps}, then turn back {distance}."
