@@ -1,5 +1,6 @@
 // Where the wheels and their letters are drawn. A wheel's radius and its teeth are in proportion to
-// its letters, so the two roll on each other as real gears would.
+// its letters, so the two roll on each other as real gears would. Only a wheel with one letter may
+// be larger than that, since its tile would hide it.
 import math { tau }
 import ./geometry { Point, origin }
 import ./wheels { Wheels }
@@ -12,8 +13,10 @@ const largest_radius = 188.0
 const largest_tile = 37.0
 const tile_to_rim = 28.0
 const least_tile_gap = 26.0
+const least_radius = 90.0
 
-pub data Gear { center: Point, radius: F64, letters: Int, is_left: Bool }
+// `unit` is the radius for each letter, which sets the size of the teeth on both wheels.
+pub data Gear { center: Point, radius: F64, unit: F64, letters: Int, is_left: Bool }
 pub data Gears { left: Gear, right: Gear, tile_radius: F64 }
 
 pub fn Gears.of(wheels: Wheels) -> Gears {
@@ -21,19 +24,22 @@ pub fn Gears.of(wheels: Wheels) -> Gears {
     (width / 2.0 - 16.0) / F64(wheels.size()),
     largest_radius / F64(max(wheels.left, wheels.right)),
   )
-  (left, right) = (unit * F64(wheels.left), unit * F64(wheels.right))
+  left = max(least_radius, unit * F64(wheels.left))
+  right = max(least_radius, unit * F64(wheels.right))
   y = height / 2.0 + 10.0
 
   Gears {
     left: Gear {
       center: Point { x: width / 2.0 - right, y },
       radius: left,
+      unit,
       letters: wheels.left,
       is_left: true,
     },
     right: Gear {
       center: Point { x: width / 2.0 + left, y },
       radius: right,
+      unit,
       letters: wheels.right,
       is_left: false,
     },
@@ -70,16 +76,19 @@ pub fn Gear.turns(self, steps: F64) -> F64 {
   (if @is_left { steps } else { -steps }) / F64(@letters)
 }
 
-pub fn Gear.tooth_height(self) -> F64 { min(8.0, 0.16 * @radius / F64(@letters)) }
+pub fn Gear.tooth_height(self) -> F64 { min(8.0, 0.16 * @unit) }
 
 // The corners of the teeth, round the origin. The left wheel has a tooth where the right has a gap.
 pub fn Gear.corners(self) -> Text {
   teeth = @letters * teeth_per_letter
   offset = if @is_left { 0.0 } else { 0.5 }
+
+  // A wheel that's larger than its share has teeth of the same size, farther apart.
+  narrowing = @unit * F64(@letters) / @radius
   var corners = List<Text>()
   for tooth in 0..teeth {
     for (along, outward) in [(-0.3, -1.0), (-0.1, 1.0), (0.1, 1.0), (0.3, -1.0)] {
-      turns = (F64(tooth) + offset + along) / F64(teeth)
+      turns = (F64(tooth) + offset + along * narrowing) / F64(teeth)
       corners.push(origin.around(@radius - 3.0 + outward * @tooth_height(), turns).svg())
     }
   }

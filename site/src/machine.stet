@@ -51,7 +51,7 @@ view Wanted(letter: u8) {
 view Wheel(gear: Gear) {
   live turns = gear.turns(@steps)
   live rind = gear.radius - gear.tooth_height() - 3.0
-  live flesh = max(0.0, @rind - 20.0)
+  live flesh = @rind - 20.0
   live segments = max(8, gear.letters * 3)
 
   <g
@@ -78,8 +78,8 @@ view Wheel(gear: Gear) {
       <circle class="pith" r="9"/>
       <path
         class="wheel-mark"
-        d="M-8 11H8L0 0Z"
-        transform="translate(0 {-max(@rind - 1.0, 39.0)})"
+        d={if gear.letters == 1 { "M-16 26H16L0 0Z" } else { "M-8 11H8L0 0Z" }}
+        transform="translate(0 {-(@rind - 1.0)})"
       />
     </g>
   </g>

@@ -134,3 +134,15 @@ test "however many moves are made at once, the drawing catches up in two seconds
     wait(300ms)
   }
 }
+
+test "a wheel with one letter shows all round its tile, and nothing covers its mark" {
+  tab = open_paused(
+    each("/?turn=cat&into=act", "/?turn=stop&into=pots", "/?turn=rescue&into=secure")
+  )
+  tab.resize(320, 568)
+  (wheel, mark) =
+    (tab.bounding_box(css(".lemon .rind")), tab.bounding_box(css(".lemon .wheel-mark")))
+  expect wheel.width > 2.0 * tab.bounding_boxes(css(".machine .face"))[0].width
+  expect mark.width >= 10.0 and mark.y >= wheel.y
+  expect not tab.bounding_boxes(css(".machine .tile, .gate")).any(box => box.overlaps(mark))
+}
