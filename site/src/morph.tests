@@ -1,3 +1,4 @@
+import ./art/eight_letters { cupcake, worried_face }
 import ./drawing { dot, line }
 
 test "halfway between two dots is a dot of middling size and color" {
@@ -19,4 +20,14 @@ test "no part of either drawing is left out" {
 test "a drawing wilts downward, and keeps its color" {
   limp = Morph([dot(7, 100, 50, 10)], [dot(99, 100, 10, 5)]).at(-1.0)[0]
   expect limp.blue == 7 and read_outline(limp.path, false).all(curve => curve[0].y > 60.0)
+}
+
+test "no part of the face goes through a muddy color on its way to the cupcake" {
+  stages = Morph(worried_face, cupcake)
+  (first, last) = (stages.at(0.0), stages.at(1.0))
+  expect first.size == worried_face.size == cupcake.size
+  for i, from in first {
+    changes = [from.red - last[i].red, from.green - last[i].green, from.blue - last[i].blue]
+    expect changes.all(change => change.abs() < 64)
+  }
 }

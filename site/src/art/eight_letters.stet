@@ -1,32 +1,53 @@
 import ../drawing { Drawing, dot, line, oval, shape }
 
+// These two have the same parts in the same order and in like colors, so that every stage between
+// them is a face with icing on it. A part that only one needs has no size in the other.
 pub const worried_face: Drawing = [
+  // The head, and the pleats that it will have.
   dot(0xF0A028, 100, 108, 72),
   dot(0xFFC53D, 97, 104, 67),
+  line(0xF0A028, 0.0, "M52 128 L62 150"),
+  line(0xF0A028, 0.0, "M146 128 L136 150"),
   // Gritted teeth.
   line(0x6A3A14, 26.0, "M72 142 Q100 130 128 142"),
   line(0xFFFFFF, 18.0, "M72 142 Q100 130 128 142"),
   line(0x6A3A14, 2.5, "M64 145 L76 134 86 143 95 130 105 142 115 132 124 146 136 140"),
+  // The icing and the sprinkles start on the brow.
+  line(0xEE6FA0, 0.0, "M58 54 Q100 46 142 54"),
+  line(0xF794BA, 0.0, "M72 44 Q100 36 128 44"),
+  dot(0xFFBFD7, 100, 36, 0),
+  line(0xFFFFFF, 0.0, "M68 52 L70 53"),
+  line(0xFFE680, 0.0, "M118 42 L120 41"),
   // Screwed-up eyes, sweat and frayed nerves.
   line(0x6A3A14, 7.0, "M62 82 L84 96 62 106"),
   line(0x6A3A14, 7.0, "M138 82 L116 96 138 106"),
   shape(0x459AE8, "M158 42 C184 76 172 88 160 88 C146 88 138 74 158 42"),
+  line(0x3F9D56, 0.0, "M100 20 L101 18"),
   line(0xE8493F, 4.0, "M62 28 L74 12 84 26 98 8 108 25 122 10 132 27"),
 ]
 
 pub const cupcake: Drawing = [
-  // The paper case.
-  shape(0x4FB8B0, "M48 124 L152 124 136 182 64 182", rounding: 6.0),
-  line(0x2F8F8A, 3.5, "M68 134 L78 178 88 134 100 178 112 134 122 178 132 134"),
-  // Three swirls of icing.
-  line(0xEE6FA0, 36.0, "M54 114 Q100 130 146 112"),
-  line(0xF794BA, 34.0, "M68 90 Q102 100 132 84"),
-  shape(0xFFBFD7, "M70 72 C68 52 94 52 104 40 C132 48 138 66 124 73 Q94 88 70 72"),
-  // Sprinkles, and a cherry.
-  line(0xFFFFFF, 5.0, "M64 118 L72 123"),
-  line(0xFFE680, 5.0, "M118 98 L127 93"),
-  line(0x3F9D56, 3.0, "M103 28 Q104 12 118 8"),
-  dot(0xD62F3F, 102, 37, 14),
+  // The paper case and its pleats.
+  shape(0xF0A028, "M46 112 L154 112 138 182 62 182", rounding: 6.0),
+  shape(0xFFC53D, "M46 112 L146 112 132 180 62 180", rounding: 6.0),
+  line(0xF0A028, 3.5, "M60 130 L70 176"),
+  line(0xF0A028, 3.5, "M136 130 L127 176"),
+  // A smile.
+  line(0x6A3A14, 5.0, "M88 159 Q99 171 110 159"),
+  line(0xFFFFFF, 0.0, "M88 159 Q99 171 110 159"),
+  line(0x6A3A14, 0.0, "M88 159 Q99 171 110 159"),
+  // Three swirls of icing, and sprinkles.
+  line(0xEE6FA0, 34.0, "M54 106 Q100 120 146 104"),
+  line(0xF794BA, 32.0, "M68 84 Q102 94 132 78"),
+  shape(0xFFBFD7, "M70 68 C68 48 94 48 104 36 C132 44 138 62 124 69 Q94 84 70 68"),
+  line(0xFFFFFF, 5.0, "M64 109 L72 114"),
+  line(0xFFE680, 5.0, "M112 92 L121 87"),
+  // Happy eyes, one more sprinkle and a cherry.
+  line(0x6A3A14, 5.0, "M76 148 Q83 138 90 148"),
+  line(0x6A3A14, 5.0, "M122 148 Q115 138 108 148"),
+  line(0x7CC4FF, 5.0, "M134 106 L141 111"),
+  line(0x3F9D56, 3.0, "M103 25 Q104 10 118 6"),
+  dot(0xD62F3F, 102, 34, 14),
 ]
 
 pub const teardrop: Drawing = [
