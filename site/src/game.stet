@@ -1,9 +1,11 @@
 // One attempt at a puzzle.
-import ./finishes { best_finish, is_in_order }
-import ./hints { Hint, after_going_back, is_true_in_challenge }
+import ./finishes { best_finish, is_as_good, is_in_order }
+import ./hints {
+  Hint, after_going_back, can_finish, can_go_back, is_finish, is_stuck_until, is_true_in_challenge,
+}
 import ./puzzle { Puzzle }
 import ./scores { Scores, Stars, stars_for }
-import ./search { LongRoute, Route, followed, is_swaps_away, shortest_route }
+import ./search { LongRoute, Route, first_then_the_rest, followed, is_swaps_away, shortest_route }
 import ./wheels { Letters, Pair, Wheels, home_once_a_lap }
 
 part proofs/game
@@ -27,6 +29,7 @@ pub type Game {
   // The letters are always the first word's, and only the swaps that are counted have moved them.
   claim @letters.size == @puzzle.start.size and is_permutation(@letters, @puzzle.start)
   claim @letters == followed(@puzzle.wheels, @puzzle.start, @swaps)
+  claim @letters != @puzzle.target or @hint is none
   // A hint is never shown for free, or left showing once it's no longer true.
   claim if @hint is some(shown) {
     @was_hinted
@@ -60,6 +63,7 @@ pub fn Game.new(puzzle: Puzzle) -> Game {
 
 // Makes these swaps again, and leaves the wheels where the last one was made.
 pub fn Game.replayed(puzzle: Puzzle, swaps: Route, was_hinted: Bool) -> Game? {
+  claim terminates
   claim never panics
   claim (result is not none) == can_be_played(puzzle, swaps)
   claim if result is some(game) {
@@ -111,8 +115,11 @@ pub fn Game.is_won(self) -> Bool {
   // That happens only once in a lap.
   claim result == (@is_spelled() and @step % @puzzle.wheels.lap() == 0)
 
-  // Nobody can beat par.
+  // Nobody can beat par, or win a challenge before its last lap.
   claim if result { @swaps.size >= @puzzle.par() }
+  claim if result and @puzzle.end is some(end) {
+    @swaps.last() is some(last) and end - @puzzle.wheels.lap() <= last < end
+  }
 
   proof home_once_a_lap(@puzzle.wheels, @step)
   @is_spelled() and @puzzle.wheels.are_home(@step)
@@ -148,6 +155,20 @@ pub fn Game.can_turn_back(self) -> Bool {
     == (not @is_won() and if @puzzle.end is not none { @step > 0 and not @swaps.has(@step) })
 
   not @is_won() and (@puzzle.end is none or @step > (@swaps.last() else 0))
+}
+
+// Every challenge can be won in its par, by swaps that the game allows.
+pub proof fn challenge_can_be_won(played: Puzzle) {
+  require played.end is not none
+  claim Game.replayed(played, played.solution, false) is some(game)
+    and game.is_spelled()
+    and game.stars() == 3
+
+  prove every i in 0..played.solution.size {
+    followed(played.wheels, played.start, played.solution[..i]) != played.target
+  } by {
+    prove puzzle.is_allowed(played.solution[..i], played.end)
+  }
 }
 
 pub fn Game.over_par(self) -> Int { @swaps.size - @puzzle.par() }
@@ -198,6 +219,7 @@ pub fn Game.turn(edit self) {
   claim if not old @is_won() and not old @is_out_of_laps() { is_next(@puzzle, old @step, @step) }
 
   if @is_won() or @is_out_of_laps() { return }
+  proof hints.true_after_a_turn(@hint, @puzzle, @swaps, @step)
   @step = if @puzzle.end is none { (@step + 1) % @puzzle.wheels.lap() } else { @step + 1 }
   if @puzzle.end is not none and @hint is some(:swap_at(at)) and at < @step { @hint = none }
 }
@@ -282,7 +304,10 @@ pub fn Game.undo(edit self) {
   }
 
   if @is_spelled() { return }
+  proof hints.true_after_an_undo(@hint, @puzzle, @swaps, @step)
+  spec before = @swaps
   @step = @swaps.pop() else return
+  prove every i in 0..@swaps.size { @swaps[..i] == before[..i] }
   @letters = @puzzle.wheels.swapped(@letters, @step)
   @hint = after_going_back(@hint, @swaps.size, @step)
 }
@@ -324,22 +349,58 @@ pub fn Game.hinted_pair(self) -> Pair? {
 
 // How many swaps a hint says to undo, and then how many steps to turn back.
 pub fn Game.way_back(self) -> (Int, Int)? {
+  claim (result is not none) == (@hint is some(:back_to(_, _)))
+
+  // Those undos, and then those turns, end where the hint does.
+  claim if result is some((undos, steps)) {
+    count = @swaps.size - undos
+    undos >= 0
+      and steps >= 0
+      and undos + steps > 0
+      and @hint is some(:back_to(kept, at))
+      and kept == count
+      and at + steps == if undos == 0 { @step } else { @swaps[count] }
+  }
+
   :back_to(count, at) = try @hint else return none
   (@swaps.size - count, (@swaps.get(count) else @step) - at)
 }
 
 // The best way to spell a challenge's target in the steps that are left.
 fn Game.finish(self) -> Route? {
+  claim terminates
+  claim never panics
+  claim if result is some(route) { is_finish(@puzzle, @swaps, @step, route) }
+  claim every other: Route {
+    if is_finish(@puzzle, @swaps, @step, other) {
+      result is some(route) and is_as_good(route, other)
+    }
+  }
+
   from = if @is_meeting_used() { @step + 1 } else { @step }
   best_finish(@puzzle.wheels, @letters, @puzzle.target, from, try @puzzle.end)
 }
 
 fn Game.challenge_hint(self) -> Hint {
+  require @puzzle.end is not none and not @is_spelled()
+  claim terminates
+  claim never panics
+  claim is_true_in_challenge(result, @puzzle, @swaps, @step)
+
   if @finish() is some(route) { return :swap_at(route[0]) }
 
   // This ends at the start if not before, since every challenge can be won.
+  prove is_finish(@puzzle, [], 0, @puzzle.solution)
   var rewound = copy self
   loop {
+    decreases rewound.step + rewound.swaps.size
+    invariant identical(rewound.puzzle, @puzzle) and not rewound.is_spelled()
+    invariant can_go_back(@swaps, @step, rewound.swaps.size, rewound.step)
+    invariant rewound.swaps == @swaps[..rewound.swaps.size]
+    invariant is_stuck_until(@puzzle, @swaps, @step, rewound.swaps.size, rewound.step - 1)
+
+    prove not can_finish(@puzzle, rewound.swaps, rewound.step)
+    prove rewound.step > 0 or not rewound.swaps.is_empty()
     if rewound.can_turn_back() { rewound.turn_back() } else { rewound.undo() }
     if rewound.finish() is not none { return :back_to(rewound.swaps.size, rewound.step) }
   }

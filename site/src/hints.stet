@@ -3,6 +3,8 @@ import ./finishes { is_as_good, is_in_order }
 import ./puzzle { Puzzle }
 import ./search { Route, followed }
 
+part proofs/hints
+
 // Only a challenge can need a way back. It ends with this many swaps still made, at this step.
 pub type Hint = swap_at(step: Size) | back_to(swap_count: Size, step: Size)
 

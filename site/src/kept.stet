@@ -27,6 +27,7 @@ pub fn KeptRound.puzzle(self) -> Puzzle? {
 // This is none if the round is of other words or the other mode, makes no sense or is already
 // spelled.
 pub fn KeptRound.resumed(self, played: Puzzle) -> Game? {
+  claim terminates
   claim never panics
   claim if result is some(back) {
     @is_of(played)
@@ -58,6 +59,10 @@ pub fn to_keep(latest: Game, earlier: KeptRound?) -> KeptRound? {
   // another tab has begun.
   claim if latest.is_spelled() {
     result == if earlier is some(round) and not round.is_of(latest.puzzle) { earlier } else { none }
+  }
+
+  claim if latest.is_spelled() and earlier is some(round) and round.mode != latest.puzzle.mode() {
+    result == earlier
   }
 
   Game { puzzle: played, swaps, was_hinted, .. } = latest

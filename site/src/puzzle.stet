@@ -2,7 +2,7 @@
 import json { Json }
 import unicode
 import ./finishes { best_finish, is_in_order }
-import ./search { Route, followed, shortest_route }
+import ./search { Route, followed, most_arrangements, shortest_route }
 import ./wheels { Letters, Wheels, most_letters }
 
 part proofs/puzzle
@@ -30,6 +30,7 @@ pub type Puzzle {
       route.size >= @solution.size
     }
   }
+  claim @end is not none or @solution.size <= most_arrangements
   // A challenge allows whole laps, and no play could do with fewer.
   claim if @end is some(end) {
     @wheels.are_home(end) and takes_more_than(end - @wheels.lap(), @wheels, @start, @target)
@@ -66,11 +67,23 @@ pub fn Puzzle.mode(self) -> Mode {
 }
 
 // The laps that a challenge allows.
-pub fn Puzzle.allowance(self) -> Size? { (try @end) / @wheels.lap() }
+pub fn Puzzle.allowance(self) -> Size? {
+  claim if @end is some(end) {
+    result is some(laps) and laps * @wheels.lap() == end
+  } else {
+    result is none
+  }
+
+  end = try @end
+  proof wheels.home_once_a_lap(@wheels, end)
+  end / @wheels.lap()
+}
 
 // The same words on the same wheels, with that mode's par.
 pub fn Puzzle.in_mode(self, mode: Mode) -> Puzzle {
-  claim result.mode() == mode
+  claim terminates
+  claim never panics
+  claim (result.end is none) == (mode == :ordinary) and result.mode() == mode
   claim result.wheels == @wheels and result.start == @start and result.target == @target
 
   if mode == @mode() { return self }
@@ -80,13 +93,24 @@ pub fn Puzzle.in_mode(self, mode: Mode) -> Puzzle {
 }
 
 fn Puzzle.in_fewest_laps(self) -> Puzzle {
-  var end = 0
-  loop {
-    end += @wheels.lap()
+  require @end is none
+  claim terminates
+  claim never panics
+  claim result.end is not none
+  claim result.wheels == @wheels and result.start == @start and result.target == @target
+
+  for laps in 1..=@par() {
+    invariant takes_more_than((laps - 1) * @wheels.lap(), @wheels, @start, @target)
+
+    end = laps * @wheels.lap()
+    proof wheels.whole_laps_change_nothing(@wheels, 0, laps)
     if best_finish(@wheels, @start, @target, 0, end) is some(solution) {
       return Puzzle { ..self, solution, end }
     }
   }
+
+  proof a_lap_each_is_enough(@wheels, @start, @solution)
+  panic("a lap for each swap is always enough")
 }
 
 pub table Refusal | reason: Str {

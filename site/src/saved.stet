@@ -21,9 +21,7 @@ pub live challenge_scores = @challenge_scores_slot.value
 pub live preferences = @preferences_slot.value
 
 pub fn record(played: Game) {
-  // A win in one mode never changes the other's stars.
-  claim if played.puzzle.mode() == :laps { record_ordinary never called }
-  claim if played.puzzle.mode() == :ordinary { record_challenge never called }
+  // A win in one mode never changes the other's stars, since each of these takes only its own.
   claim never uses Storage.set except [record_ordinary, record_challenge]
 
   match played.puzzle.mode() {
@@ -32,9 +30,15 @@ pub fn record(played: Game) {
   }
 }
 
-fn record_ordinary(played: Game) { @scores_slot.change(it => played.record_win(edit it)) }
+fn record_ordinary(played: Game) {
+  proved require played.puzzle.end is none
+
+  @scores_slot.change(it => played.record_win(edit it))
+}
 
 fn record_challenge(played: Game) {
+  proved require played.puzzle.end is not none
+
   @challenge_scores_slot.change(it => played.record_win(edit it))
 }
 

@@ -39,6 +39,7 @@ pub fn shortest_route(wheels: Wheels, start: Letters, target: Letters) -> Route?
   claim terminates
   claim never panics
   claim if result is some(route) { followed(wheels, start, route) == target }
+  claim if result is some(route) { route.size <= most_arrangements }
 
   // No route is shorter, and the result is none only if there's no route at all.
   claim every other: Route {

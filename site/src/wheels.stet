@@ -62,9 +62,28 @@ pub proof fn laps_repeat(wheels: Wheels, step: Size) {
   claim wheels.pair_at(step % wheels.lap()) == wheels.pair_at(step)
 }
 
-pub proof fn home_once_a_lap(wheels: Wheels, step: Size) {
+proof fn home_only_at_the_start(wheels: Wheels, step: Size) {
   require step < wheels.lap()
   claim wheels.are_home(step) == (step == 0)
+}
+
+pub proof fn home_once_a_lap(wheels: Wheels, step: Size) {
+  claim wheels.are_home(step) == (step % wheels.lap() == 0)
+
+  laps_repeat(wheels, step)
+  spec into_lap: Size = step % wheels.lap()
+  prove wheels.are_home(step) == wheels.are_home(into_lap)
+  home_only_at_the_start(wheels, into_lap)
+}
+
+pub proof fn whole_laps_change_nothing(wheels: Wheels, step: Size, laps: Size) {
+  require step + laps * wheels.lap() <= 1 << 56
+  claim wheels.pair_at(step + laps * wheels.lap()) == wheels.pair_at(step) by {
+    cases wheels.left
+    cases wheels.right
+  }
+
+  claim wheels.are_home(laps * wheels.lap())
 }
 
 // The letters beside the split meet at the marks, and only there. At each step, each wheel brings

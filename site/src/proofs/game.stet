@@ -28,15 +28,6 @@ proof fn retracing_leads_back(split: Wheels, start: Letters, swaps: [Size], onwa
   }
 }
 
-proof fn first_then_the_rest(split: Wheels, start: Letters, first: Size, rest: [Size]) {
-  require start.size == split.size()
-  claim followed(split, start, [first] + rest) == followed(split, split.swapped(start, first), rest)
-
-  if rest.size > 0 {
-    first_then_the_rest(split, start, first, rest[..rest.size - 1])
-  }
-}
-
 // Were there a shorter way on after the first swap, there'd be a shorter route than the shortest.
 proof fn rest_is_shortest(split: Wheels, letters: Letters, target: Letters, route: Route) {
   require letters.size == split.size() and route.size > 0

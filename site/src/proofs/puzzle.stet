@@ -59,3 +59,24 @@ proof fn is_among_the_unsettled(letters: [u8], target: [u8], unsettled: Int) {
   spec wanted = target[unsettled - 1]
   count_of_concat(letters[..unsettled], letters[unsettled..], wanted)
 }
+
+// The same swaps, each in a lap of its own.
+spec fn one_a_lap(split: Wheels, route: [Size]) -> Route {
+  require route.size <= most_arrangements
+  claim result.size == route.size
+
+  last = route.last() else return []
+  one_a_lap(split, route[..route.size - 1]) + [last % split.lap() + (route.size - 1) * split.lap()]
+}
+
+proof fn a_lap_each_is_enough(split: Wheels, start: Letters, route: [Size]) {
+  require start.size == split.size() and route.size <= most_arrangements
+  claim is_in_order(one_a_lap(split, route), 0, route.size * split.lap())
+  claim followed(split, start, one_a_lap(split, route)) == followed(split, start, route)
+
+  if route.last() is some(last) {
+    a_lap_each_is_enough(split, start, route[..route.size - 1])
+    wheels.laps_repeat(split, last)
+    wheels.whole_laps_change_nothing(split, last % split.lap(), route.size - 1)
+  }
+}

@@ -83,3 +83,12 @@ proof fn routes_stay_right(
   require every letters, route in next { extends(wheels, frontier, letters, route) }
   claim routes_are_right(wheels, start, next, depth + 1)
 }
+
+pub proof fn first_then_the_rest(split: Wheels, start: Letters, first: Size, rest: [Size]) {
+  require start.size == split.size()
+  claim followed(split, start, [first] + rest) == followed(split, split.swapped(start, first), rest)
+
+  if rest.size > 0 {
+    first_then_the_rest(split, start, first, rest[..rest.size - 1])
+  }
+}

@@ -2,7 +2,7 @@ part of search
 
 // The search ends, and never fills its Set, because a word has only so many arrangements. Each is a
 // different number of up to eight digits in base eight, whose digits are places in the first word.
-const most_arrangements = 16_777_216
+pub const most_arrangements = 16_777_216
 
 spec fn are_arrangements(start: Letters, seen: Set<Letters>) -> Bool {
   every letters in seen { is_permutation(letters, start) }
@@ -36,7 +36,24 @@ proof fn few_arrangements(start: Letters, seen: Set<Letters>) {
   require start.size <= most_letters and are_arrangements(start, seen)
   claim seen.size <= most_arrangements
 
-  spec all = seen.keys()
+  few_different(start, seen.keys())
+}
+
+pub proof fn few_ways(start: Letters, ways: Map<Letters, Route>) {
+  require start.size <= most_letters and every letters, _ in ways { is_permutation(letters, start) }
+  claim ways.size <= most_arrangements
+
+  few_different(start, ways.keys())
+}
+
+proof fn few_different(start: Letters, all: [Letters]) {
+  require start.size <= most_letters
+  require every i, letters in all {
+    is_permutation(letters, start) and every j in 0..i { all[j] != letters }
+  }
+
+  claim all.size <= most_arrangements
+
   prove numbers_with(start.size) <= most_arrangements
   prove every i in 0..all.size {
     every j in 0..i { as_number(start, all[i]) != as_number(start, all[j]) }
