@@ -163,12 +163,6 @@ pub proof fn challenge_can_be_won(played: Puzzle) {
   claim Game.replayed(played, played.solution, false) is some(game)
     and game.is_spelled()
     and game.stars() == 3
-
-  prove every i in 0..played.solution.size {
-    followed(played.wheels, played.start, played.solution[..i]) != played.target
-  } by {
-    prove puzzle.is_allowed(played.solution[..i], played.end)
-  }
 }
 
 pub fn Game.over_par(self) -> Int { @swaps.size - @puzzle.par() }

@@ -103,7 +103,6 @@ fn Puzzle.in_fewest_laps(self) -> Puzzle {
     invariant takes_more_than((laps - 1) * @wheels.lap(), @wheels, @start, @target)
 
     end = laps * @wheels.lap()
-    proof wheels.whole_laps_change_nothing(@wheels, 0, laps)
     if best_finish(@wheels, @start, @target, 0, end) is some(solution) {
       return Puzzle { ..self, solution, end }
     }

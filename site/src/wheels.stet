@@ -70,7 +70,6 @@ proof fn home_only_at_the_start(wheels: Wheels, step: Size) {
 pub proof fn home_once_a_lap(wheels: Wheels, step: Size) {
   claim wheels.are_home(step) == (step % wheels.lap() == 0)
 
-  laps_repeat(wheels, step)
   spec into_lap: Size = step % wheels.lap()
   prove wheels.are_home(step) == wheels.are_home(into_lap)
   home_only_at_the_start(wheels, into_lap)
@@ -82,8 +81,6 @@ pub proof fn whole_laps_change_nothing(wheels: Wheels, step: Size, laps: Size) {
     cases wheels.left
     cases wheels.right
   }
-
-  claim wheels.are_home(laps * wheels.lap())
 }
 
 // The letters beside the split meet at the marks, and only there. At each step, each wheel brings

@@ -65,7 +65,6 @@ proof fn beat_one_more_from(
     if is_in_order(route, from, step + 1) {
       if route.last() == step {
         spec earlier: Route = route[..route.size - 1]
-        prove is_in_order(earlier, from, step)
         prove matches(waiting, followed(wheels, start, earlier), earlier)
       } else {
         prove is_in_order(route, from, step)
@@ -107,8 +106,6 @@ proof fn beat_one_more_to(
       if route.first() == step {
         spec rest: Route = route[1..]
         first_then_the_rest(wheels, letters, step, rest)
-        prove [step] + rest == route
-        prove is_in_order(rest, step + 1, end)
         prove matches(waiting, wheels.swapped(letters, step), rest)
         prove wheels.swapped(wheels.swapped(letters, step), step) == letters
       } else {
@@ -124,7 +121,6 @@ proof fn swap_back_then(wheels: Wheels, letters: Letters, step: Size, route: [Si
     == followed(wheels, letters, route)
 
   first_then_the_rest(wheels, wheels.swapped(letters, step), step, route)
-  prove wheels.swapped(wheels.swapped(letters, step), step) == letters
 }
 
 proof fn one_after_another(wheels: Wheels, start: Letters, first: [Size], second: [Size]) {
@@ -172,9 +168,7 @@ proof fn halves_are_known(
     spec closing: Route = route[cut..]
     spec halfway = followed(wheels, start, opening)
     one_after_another(wheels, start, opening, closing)
-    prove opening + closing == route
     prove is_in_order(opening, from, middle) and is_in_order(closing, middle, end)
     prove matches(openings, halfway, opening) and matches(closings, halfway, closing)
-    prove is_as_good(openings[halfway] + closings[halfway], route)
   }
 }

@@ -39,15 +39,4 @@ pub proof fn true_after_an_undo(hint: Hint?, played: Puzzle, swaps: [Size], step
       and is_stuck_until(played, swaps, step, count, at) {
     is_stuck_until(played, swaps[..swaps.size - 1], last, count, at)
   }
-
-  if swaps.last() is some(last) {
-    spec earlier = swaps[..swaps.size - 1]
-    prove every more: Int {
-      every later: Int {
-        if can_go_back(earlier, last, more, later) {
-          can_go_back(swaps, step, more, later) and earlier[..more] == swaps[..more]
-        }
-      }
-    }
-  }
 }
