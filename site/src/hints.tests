@@ -1,5 +1,7 @@
 import test_tabs { css, wait }
-import ./helpers { in_row, laps, open_challenge, press_all, shows_paused, status, swap, tally }
+import ./helpers {
+  in_row, laps, open_challenge, open_paused, press_all, shows_paused, status, swap, tally,
+}
 
 with test_tabs
 
@@ -61,4 +63,15 @@ test "a way back still counts as a hint after a reload" {
   swap(tab, "LM")
   wait(2s)
   expect tally(tab) == "1 1 5/5" and tab.count(css(".prize .earned")) == 2
+}
+
+test "the longest search of all gives its way back, and its first swap" {
+  set_time_limit(120s)
+  tab = open_paused("/?turn=abcdefgh&into=abcghdef&mode=laps")
+  expect laps(tab) == "Lap 1 of 3, 45 steps left" and tally(tab) == "0 8 3/8"
+  tab.press("h")
+  expect tab.count(css(".hinted")) == 4
+  for _ in 0..45 { tab.press("right") }
+  tab.press("h")
+  expect status(tab).starts_with("Out of laps. Turn back ")
 }
