@@ -79,20 +79,24 @@ These are proved, for all words and any sequence of moves:
 |-|-|
 | A swap never adds, loses or changes a letter. It trades the two that meet, and leaves the other letters and the wheels alone. | wheels.stet, game.stet |
 | The letters beside the split meet at the marks, and each step brings round the next place outward on each wheel. | wheels.stet |
-| A turn moves the wheels one step, ahead or back. A won game's wheels don't move. | game.stet |
+| A turn moves the wheels one step, ahead or back. A won game's wheels don't move, and a challenge's stop at the end of its allowance and at its last swap. | game.stet |
 | Undo takes back just the last swap, and winds the wheels to where it was made. Neither it nor a swap can change a spelled word. | game.stet |
 | The letters in a game are always the first word's, moved by just the swaps that were counted. | game.stet |
 | A game is won exactly when the target is spelled and both wheels are at their marks. Spinning a spelled word home wins it, by the end of that lap. | game.stet |
-| Par is the fewest swaps that reach the target on the puzzle's wheels, over any number of laps, and no win takes fewer. | search.stet, puzzle.stet, game.stet |
+| Ordinary par is the fewest swaps that reach the target on the puzzle's wheels, over any number of laps, and no win takes fewer. | search.stet, puzzle.stet, game.stet |
+| Every puzzle has a challenge, on the same wheels, which allows whole laps and can be won within them in its par. No play wins in fewer laps, or within them in fewer swaps. | finishes.stet, puzzle.stet, game.stet |
+| A challenge's counted swaps are at ever later meetings within its allowance, whatever was turned, undone or kept. A press swaps just when the word is unspelled and its meeting is unused and within the allowance. | game.stet |
 | Every puzzle that can be played has a solution, and no more even split of its word has one. | puzzle.stet |
 | Any two different anagrams of 3 to 8 letters from A to Z are accepted, and nothing else is. The reason for a refusal is true. | puzzle.stet |
 | The search comes back empty only if there's no solution on those wheels. | search.stet |
-| Until the word is spelled there's always a hint, and its swap leaves the word exactly one swap nearer. | game.stet |
+| Until the word is spelled there's always a hint. In ordinary play, its swap leaves the word exactly one swap nearer. | game.stet |
+| For as long as a challenge holds a hint, it's true. A swap is the soonest that begins a fewest-swap finish in the steps left. A way back is given only if there's no finish, and reaches one in the fewest undos, and then the fewest steps. | hints.stet, game.stet |
 | The picture's progress is from -1 to 1, and is higher exactly when more letters are right. It's 0 with as many right as at the start, and 1 just when the word is spelled. | game.stet |
 | A win earns the stars that are described above. No swap, undo or turn makes up for a hint. | game.stet |
 | Recording a game changes nothing until its word is spelled. Then it keeps the better of the game's stars and those under its title, and adds, removes or changes no other title's. | game.stet, scores.stet |
-| Whatever the browser held, a round that comes back isn't spelled, and has only letters that its counted swaps reach from the first word. Its wheels are where the last swap was made, or at the marks if there's none. | game.stet, kept.stet |
-| What's kept of any unfinished game gives back its letters, every swap and whether a hint was used, on the same puzzle. A spelled word clears only a kept round of the same words. | kept.stet |
+| An ordinary game is never passed to the function that saves challenge stars, nor a challenge to the one that saves ordinary stars. | saved.stet |
+| Whatever the browser held, a round that comes back is in the mode that was kept, isn't spelled, and has only letters that its counted swaps reach from the first word. Its wheels are where the last swap was made, or at the marks if there's none. | game.stet, kept.stet |
+| What's kept of any unfinished game gives back its letters, every swap and whether a hint was used, on the same puzzle. A spelled word clears only a kept round of the same words and mode. | kept.stet |
 | Leaving out the scores that were found to be damaged loses or lowers no other, and adds none. | scores.stet |
 
 Being anagrams isn't enough for a solution on every pair of wheels. On two and four, or four and
@@ -102,8 +106,8 @@ searched during the build, and one with no solution stops it.
 Where the proofs stop:
 
 - They cover the rules' files, and not the page that calls them and draws their answers.
-- Making a puzzle, the search, finding a hint and spinning home are proved to end without a panic,
-  though not how soon. A swap, an undo and a turn can't panic either. The other rules are about calls
+- Making a puzzle or its challenge, the searches, finding a hint and spinning home are proved to end
+  without a panic, though not how soon. A swap, an undo and a turn can't panic either. The other rules are about calls
   that return.
 - Words are judged after Stet's `unicode.trim` and `upper_ascii`. The proof covers which kind of
   refusal is given, and not the sentence that's shown for it.
@@ -117,8 +121,11 @@ checks that nothing else calls the speaker.
 
 These are only tested:
 
-- That each key and button makes its move, and that the page shows the game as it stands. play.tests
-  compares it with a plain model, on drawn keys.
+- That each key and button makes its move, and that the page shows the game as it stands, with a
+  challenge's lap and steps left. play.tests compares it with a plain model, on drawn keys.
+- That the two modes' stars go under different keys, and are shown in the right places.
+- That a challenge's hint stays for as long as is said above, that its pair next meets at the hinted
+  step, and when the wheels pause.
 - That the page records each win, that a round's title names both of its words, and which round a
   visit starts at.
 - That the page saves the round at each change, reads it back and makes the same puzzle from its
@@ -130,8 +137,12 @@ These are only tested:
 - That the wheels glide the right way, and that the tiles have room on every split.
 - That a hint can be followed by its words alone, and that a held key acts once, unless it's an arrow.
 - That the smaller wheel is on the left if it can be, and that later rounds have longer words.
-- That the whole game is in view with nothing overlapping, on six screens from 320 by 568 up.
+- That the whole game is in view in both modes with nothing overlapping, on six screens from 320 by
+  568 up, and that nothing covers a one-letter wheel's mark when it's home.
 - The rest of what the page shows and does: the pictures, the timing, links and the layout.
+
+The page waits while it searches. Eight different letters can take most of a second to set up as a
+challenge. The few arrangements of them that need three laps take about two, and a hint there over one.
 
 Tests check which notes go to the speaker, but not how the browser plays them. Stet's pages are
 experimental, and this one has been tried only in Chromium.
@@ -143,10 +154,13 @@ experimental, and this one has been tried only in Chromium.
     stet test --thorough --scripts    # some of the tests need Chromium
     stet release                      # writes the site to site/dist
 
-Read wheels, search, puzzle and game first, which are the rules. Their longer lemmas are in proofs/.
+Read wheels, search, puzzle and game first, which are the rules. finishes.stet is the challenge's
+search, and hints.stet says when its hints are true. The longer lemmas are in proofs/.
 scores.stet and kept.stet have the rules for what saved.stet stores. play.stet has the page's state,
 and app.stet puts its views together. The pictures are in art/, and outline.stet and morph.stet blend
-them. A new round takes two drawings and a line in rounds.stet.
+them. A new round takes two drawings and a line in rounds.stet. Parts are paired in order, so give the
+two like colors, as the face and the cupcake have, or the stages between them turn muddy.
 
 The page uses Stet's look, icons, dialog, toasts, tooltips and shortcuts. It has nothing that the
-other ready-made parts would fit.
+other ready-made parts would fit. The switch is a button and not the look's checkbox, since Space is
+for swapping and Enter doesn't press a checkbox.
