@@ -23,12 +23,33 @@ teardrop into a predator. There are twelve rounds, from five letters up to eight
 
 Outside a dialog, Space always presses the big button. Enter presses whichever has the focus.
 
+## Choosing the wheels
+
+A word's usual wheels are its most even split that has a solution, with the smaller on the left if it
+can be. In **Your own words**, "Letters on the left wheel" chooses others. That many letters from the
+start of the word ride the left wheel, and the rest ride the right. Empty, or just spaces, means the
+usual wheels, and so does the usual number.
+
+- It takes a whole number in the digits 0 to 9, with spaces at either end ignored as a word's are. So
+  03 is 3, and +3 is refused. A number that leaves a wheel empty or makes the two the same size is
+  refused too. A fault in the words is reported first.
+- Wheels on which the target can't be reached are refused, since a puzzle with no solution is never
+  offered. That can happen with two letters on one wheel and four or six on the other.
+- Par, hints and the challenge go by the chosen wheels. Restart, the switch and the kept round keep
+  them. A round from **Rounds** is always on its usual wheels.
+- The address has `&left=3` after the words and before any mode, unless the wheels are the usual ones.
+  A link's number is read like the field's. If it's refused, there's a warning about the wheels, and
+  the link counts as one with no playable words.
+- The same words on other wheels are another round, for links, stars and clearing the kept one. A
+  built-in pair on other wheels keeps its pictures, but is otherwise homemade.
+- Links, stars and a kept round from before there was a choice are for the usual wheels.
+
 ## The Lap challenge
 
-The **Lap challenge** switch begins the same words afresh in the other mode. Restart, Next round,
-Rounds and Your own words keep the mode.
+The **Lap challenge** switch begins the same words and wheels afresh in the other mode. Restart, Next
+round, Rounds and Your own words keep the mode.
 
-- The allowance is the fewest whole laps in which the target can be spelled on the round's usual
+- The allowance is the fewest whole laps in which the target can be spelled on the round's
   wheels, turning only ahead. The meeting at the marks belongs to the lap that begins there. Par is the
   fewest swaps within the allowance, and may be more than the ordinary par.
 - Each meeting allows one swap. Turn back gives steps back as far as the last swap, or the start. Undo
@@ -50,11 +71,11 @@ Rounds and Your own words keep the mode.
 
 It keeps your settings, your best stars for each round in each mode, and one unfinished round. That's
 the last that was begun, or changed by a swap, an undo or a hint, in any tab. Turning the wheels isn't a
-change. The same words in the other mode are another round.
+change. The same words in the other mode, or on other wheels, are another round.
 
-- It comes back in its mode, with its letters, its swaps, which can still be undone, and whether a hint
-  was used, though the hint isn't shown again. With swaps, it's paused where the last one was made, on
-  that lap in a challenge. With none, it starts at the marks as usual.
+- It comes back in its mode and on its wheels, with its letters, its swaps, which can still be undone,
+  and whether a hint was used, though the hint isn't shown again. With swaps, it's paused where the last
+  one was made, on that lap in a challenge. With none, it starts at the marks as usual.
 - A link to the same round opens it, as does an address with no playable words. Homemade words, which
   are any that aren't a built-in round, then return to the address.
 - A link to another round begins that one, and so does reloading a tab that has one in its address.
@@ -62,8 +83,8 @@ change. The same words in the other mode are another round.
   another round in another tab doesn't.
 - With nothing kept or linked, a visit starts in ordinary play, at the first round with no ordinary
   stars.
-- A kept round that makes no sense, breaks the challenge's rules or is already spelled is ignored, and
-  earns nothing.
+- A kept round that makes no sense, has wheels that would be refused, breaks the challenge's rules or is
+  already spelled is ignored, and earns nothing.
 - One tab never changes the game showing in another. If the browser can't save the round, play goes on
   with no notice.
 
