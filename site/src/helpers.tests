@@ -1,7 +1,7 @@
 import test_tabs { BrowserTab, css, open_tab }
 import ./wheels { WheelSize }
 
-// Every way that a puzzle is split.
+// Every way that a puzzle is split, unless its wheels are chosen.
 pub const splits: List<(WheelSize, WheelSize)> = [
   (1, 2), (1, 3), (2, 3), (2, 4), (4, 2), (1, 5), (3, 4), (3, 5),
 ]

@@ -1,4 +1,5 @@
-// A pair of words that can be played, in one mode. Each begins with `Puzzle.between`.
+// A pair of words that can be played, on two wheels and in one mode. Each begins with
+// `Puzzle.between`.
 import json { Json }
 import unicode
 import ./finishes { best_finish, is_in_order }
@@ -15,6 +16,8 @@ Mode is Json
 
 pub type Puzzle {
   pub readonly wheels: Wheels,
+  // The wheels that these words ride unless a player chooses others.
+  pub readonly usual_wheels: Wheels,
   pub readonly start: Letters,
   pub readonly target: Letters,
   pub readonly solution: Route,
@@ -35,9 +38,9 @@ pub type Puzzle {
   claim if @end is some(end) {
     @wheels.are_home(end) and takes_more_than(end - @wheels.lap(), @wheels, @start, @target)
   }
-  // The word is split as evenly as a solution allows.
+  // The usual wheels split the word as evenly as a solution allows.
   claim every other: Wheels {
-    if smaller_of(other) > smaller_of(@wheels) { has_no_solution(other, @start, @target) }
+    if smaller_of(other) > smaller_of(@usual_wheels) { has_no_solution(other, @start, @target) }
   }
 
 pub spec fn is_allowed(route: [Size], end: Size?) -> Bool {
@@ -64,6 +67,11 @@ pub fn Puzzle.par(self) -> Size {
 
 pub fn Puzzle.mode(self) -> Mode {
   if @end is none { :ordinary } else { :laps }
+}
+
+// How many letters ride the left wheel, or none if the wheels are the usual ones.
+pub fn Puzzle.chosen_left(self) -> Int? {
+  if @wheels == @usual_wheels { none } else { @wheels.left }
 }
 
 // The laps that a challenge allows.
@@ -112,11 +120,15 @@ fn Puzzle.in_fewest_laps(self) -> Puzzle {
   panic("a lap for each swap is always enough")
 }
 
-pub table Refusal | reason: Str {
-  not_letters     | "Use just the letters A to Z."
-  wrong_size      | "Each word needs from 3 to 8 letters."
-  same_word       | "Those are the same word, so there'd be nothing to swap."
-  no_solution     | "No swaps can do that. Both words need exactly the same letters."
+pub table Refusal | subject: Str | reason: Str {
+  not_letters     | "words"      | "Use just the letters A to Z."
+  wrong_size      | "words"      | "Each word needs from 3 to 8 letters."
+  same_word       | "words"      | "Those are the same word, so there'd be nothing to swap."
+  no_solution     | "words"      | "No swaps can do that. Both words need exactly the same letters."
+  not_a_number    | "wheels"     | "Give the letters on the left wheel as a whole number, in digits."
+  empty_wheel     | "wheels"     | "Each wheel needs at least one of the word's letters."
+  equal_wheels    | "wheels"     | "The two wheels can't be the same size."
+  kept_apart      | "wheels"     | "No swaps can do that on those wheels, since some letters never meet."
 }
 
 spec fn is_all_letters(typed: [u8]) -> Bool {
@@ -164,13 +176,36 @@ pub fn Puzzle.between(first_word: Str, second_word: Str) -> Puzzle fails Refusal
       invariant every tried in 0..i { has_no_solution(splits[tried], start, target) }
 
       if shortest_route(wheels, start, target) is some(solution) {
-        return Puzzle { wheels, start, target, solution }
+        return Puzzle { wheels, usual_wheels: wheels, start, target, solution }
       }
     }
   }
 
   proof one_and_the_rest_has_a_solution(start, target)
   panic("any anagram has a solution with one letter on the left wheel")
+}
+
+// Ordinary play, from what's typed in the form or given in a link. The words are judged first.
+pub fn Puzzle.typed(first_word: Str, second_word: Str, left: Str) -> Puzzle fails Refusal {
+  usual = Puzzle.between(first_word, second_word)
+  digits = unicode.trim(left)
+  if digits.is_empty() { return usual }
+  if not digits.bytes.all(byte => byte.is_digit()) { fail Refusal.not_a_number }
+
+  // A number that's too large for an Int leaves nothing for the right wheel.
+  usual.split_after(digits.parse_digits(10) else fail Refusal.empty_wheel)
+}
+
+// The same words with this many letters on the left wheel, and the par for those wheels.
+pub fn Puzzle.split_after(self, left: Int) -> Puzzle fails Refusal {
+  require @end is none
+
+  if left == @wheels.left { return self }
+  if not 0 < left < @start.size { fail Refusal.empty_wheel }
+  if 2 * left == @start.size { fail Refusal.equal_wheels }
+  wheels = Wheels { left, right: @start.size - left }
+  solution = shortest_route(wheels, @start, @target) else fail Refusal.kept_apart
+  Puzzle { ..self, wheels, solution }
 }
 
 fn letters_of(word: Str) -> Letters {
@@ -183,4 +218,9 @@ fn letters_of(word: Str) -> Letters {
 // The letters as a word in a sentence, such as "lemon".
 pub fn word(letters: Letters) -> Text { letters.utf8_lossy().lower_ascii() }
 
-pub fn Puzzle.title(self) -> Text { "{word(@start)} into {word(@target)}" }
+// Stars are saved under this, so the same words on other wheels have another title.
+pub fn Puzzle.title(self) -> Text {
+  if @chosen_left() is some(left) { "{@usual_title()}, split {left}" } else { @usual_title() }
+}
+
+pub fn Puzzle.usual_title(self) -> Text { "{word(@start)} into {word(@target)}" }

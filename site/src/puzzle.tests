@@ -66,3 +66,52 @@ test "the longest challenges of all find their laps and par" {
   expect laps_and_par("abcdefgh", "abcghdef") == (some(3), 8)
   expect laps_and_par("abcdefgh", "fbaghced") == (some(2), 11)
 }
+
+fn split_and_par(start: Str, target: Str, left: Str) -> (Int, Int, Int) {
+  puzzle = Puzzle.typed(start, target, left)
+  (puzzle.wheels.left, puzzle.wheels.right, puzzle.par())
+}
+
+expect split_and_par("alert", "alter", "3") == (3, 2, 2)
+expect split_and_par("alert", "alter", "") == (2, 3, 4)
+expect split_and_par("stop", "pots", each(" 3 ", "03", "\u{a0}3\t")) == (3, 1, 4)
+expect split_and_par("triangle", "integral", "7") == (7, 1, 9)
+expect split_and_par("lemons", "melons", each("", " ", "4")) == (4, 2, 3)
+expect split_and_par("lemons", "melons", "1") == (1, 5, 1)
+
+expect Puzzle.typed(
+  "stop",
+  "pots",
+  each("1.5", "one", "+3", "-1", "3.0", "0 3", "٣", "0x3"),
+) fails Refusal.not_a_number
+
+expect Puzzle.typed(
+  "stop",
+  "pots",
+  each("0", "4", "5", "259", "18446744073709551619"),
+) fails Refusal.empty_wheel
+
+expect Puzzle.typed("stop", "pots", "2") fails Refusal.equal_wheels
+expect Puzzle.typed("lemons", "melons", "2") fails Refusal.kept_apart
+expect Puzzle.typed("triangle", "integral", each("2", "6")) fails Refusal.kept_apart
+expect Puzzle.typed("stop", "pot", each("9", "one")) fails Refusal.no_solution
+
+test "choosing the usual number is the same as choosing none" {
+  usual = Puzzle.between("lemons", "melons")
+  expect Puzzle.typed("lemons", "melons", "4") == usual and usual.chosen_left() is none
+  expect usual.split_after(1).chosen_left() == 1 and usual.split_after(1).split_after(4) == usual
+}
+
+test "each split of the same words has its own title, and the usual one's is as it always was" {
+  titles = ["1", "2", "3", "4"].map(left => Puzzle.typed("lemon", "melon", left).title())
+  expect titles[1] == "lemon into melon" and Set.of(titles).size == 4
+}
+
+test "a challenge goes by the chosen wheels, and keeps them" {
+  (start, target, left, laps, par) =
+    each(("earth", "heart", "4", 4, 4), ("alert", "alter", "3", 1, 2))
+  ordinary = Puzzle.typed(start, target, left)
+  challenge = ordinary.in_mode(:laps)
+  expect challenge.allowance() == laps and challenge.par() == par
+  expect challenge.title() == ordinary.title() and challenge.in_mode(:ordinary) == ordinary
+}
