@@ -11,21 +11,27 @@ pub data KeptRound {
   swaps: Route,
   was_hinted: Bool,
   mode: Mode = :ordinary,
+  // The letters on the left wheel, or none for the usual wheels.
+  left: Int? = none,
 }
 
 KeptRound is Json
 
 fn KeptRound.is_of(self, played: Puzzle) -> Bool {
-  @start == word(played.start) and @target == word(played.target) and @mode == played.mode()
+  @start == word(played.start)
+    and @target == word(played.target)
+    and @mode == played.mode()
+    and (@left else played.usual_wheels.left) == played.wheels.left
 }
 
-// This is none if the words can't be played.
+// This is none if the words or the wheels can't be played.
 pub fn KeptRound.puzzle(self) -> Puzzle? {
-  Puzzle.between(@start, @target).in_mode(@mode) catch _ { return none }
+  usual = Puzzle.between(@start, @target) catch _ { return none }
+  usual.split_after(@left else usual.wheels.left).in_mode(@mode) catch _ { return none }
 }
 
-// This is none if the round is of other words or the other mode, makes no sense or is already
-// spelled.
+// This is none if the round is of other words, other wheels or the other mode, makes no sense or is
+// already spelled.
 pub fn KeptRound.resumed(self, played: Puzzle) -> Game? {
   claim terminates
   claim never panics
@@ -55,8 +61,8 @@ pub fn to_keep(latest: Game, earlier: KeptRound?) -> KeptRound? {
       and back.was_hinted == latest.was_hinted
   }
 
-  // A spelled word clears its own round, but not one of other words or the other mode, which
-  // another tab has begun.
+  // A spelled word clears its own round, but not one of other words, other wheels or the other
+  // mode, which another tab has begun.
   claim if latest.is_spelled() {
     result == if earlier is some(round) and not round.is_of(latest.puzzle) { earlier } else { none }
   }
@@ -73,6 +79,7 @@ pub fn to_keep(latest: Game, earlier: KeptRound?) -> KeptRound? {
       swaps,
       was_hinted,
       mode: played.mode(),
+      left: played.chosen_left(),
     }
   }
 

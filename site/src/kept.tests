@@ -41,3 +41,20 @@ test "the same words in the other mode are another round" {
     expect to_keep(spelled, own) is none and to_keep(spelled, other) == other
   }
 }
+
+test "the same words on other wheels are another round" {
+  chosen = lemon().split_after(1)
+  (usual, on_one) = (lemon_after([0]), KeptRound { ..lemon_after([0]), left: 1 })
+  expect usual.resumed(chosen) is none and on_one.resumed(lemon()) is none
+  expect on_one.resumed(lemon().split_after(4)) is none and on_one.puzzle() == chosen
+  for (played, own, other) in [(lemon(), usual, on_one), (chosen, on_one, usual)] {
+    expect to_keep(own.resumed(played) else panic("it wasn't resumed"), other) == own
+    spelled = Game.replayed(played, played.solution, false) else panic("it wasn't replayed")
+    expect to_keep(spelled, own) is none and to_keep(spelled, other) == other
+  }
+}
+
+test "a kept round with the usual number is on the usual wheels" {
+  round = KeptRound { ..lemon_after([0]), left: 2 }
+  expect round.puzzle() == lemon() and round.resumed(lemon()) is not none
+}

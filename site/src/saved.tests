@@ -116,6 +116,10 @@ test "a kept round that makes no sense, or is spelled, is ignored and changes no
     ("act", "cat"),
     (`,"was_hinted":false`, ""),
     ("}", ""),
+    ("}", `,"left":0}`),
+    ("}", `,"left":3}`),
+    ("}", `,"left":-1}`),
+    ("}", `,"left":"two"}`),
   )
   (address, word) = each(("/", "LEMON"), ("/?turn=cat&into=act", "CAT"))
   earned = `{"best":{"cat into act":2}}`
@@ -178,4 +182,25 @@ test "a kept challenge whose swaps break its rules is ignored, as is an unknown 
   tab.store(:local, round_key, broken)
   tab.visit("/")
   expect in_row(tab) == "LEMON" and tab.stored(:local, challenge_scores_key) is none
+}
+
+test "a round that was kept before wheels could be chosen comes back on its usual ones" {
+  tab = open_blank_tab()
+  tab.store(
+    :local,
+    round_key,
+    `{"start":"lemons","target":"melons","swaps":[0],"was_hinted":false}`,
+  )
+  tab.visit(each("/", "/?turn=lemons&into=melons"))
+  expect in_row(tab) == "LEMNOS" and tally(tab) == "1 3 2/6"
+  expect tab.address() == "/?turn=lemons&into=melons"
+}
+
+test "a kept round comes back on its chosen wheels, unless they have no solution" {
+  (left, word, counts) = each(("1", "ELMONS", "1 1 3/6"), ("2", "LEMON", "0 1 3/5"))
+  tab = open_blank_tab()
+  round = `{"start":"lemons","target":"melons","swaps":[0],"was_hinted":false,"left":` + left + "}"
+  tab.store(:local, round_key, round)
+  tab.visit("/")
+  expect in_row(tab) == word and tally(tab) == counts
 }
