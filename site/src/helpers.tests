@@ -1,4 +1,5 @@
 import test_tabs { BrowserTab, css, open_tab }
+import ./geometry { Point }
 import ./wheels { WheelSize }
 
 // Every way that a puzzle is split, unless its wheels are chosen.
@@ -9,6 +10,32 @@ pub const splits: List<(WheelSize, WheelSize)> = [
 pub fn on_wheels(tab: BrowserTab) -> Text { tab.texts(css(".machine .tile > text")).join("") }
 
 pub fn in_row(tab: BrowserTab) -> Text { tab.texts(css(".word .tile")).join("") }
+
+// The letters of each wheel, such as "LE MON", going by which wheel each tile is drawn on.
+pub fn by_wheel(tab: BrowserTab) -> Text {
+  hub = drawn_at(tab, ".wheel.lemon")
+  radius = number_in(tab.attribute(css(".lemon .pith:first-of-type"), "r"))
+  var left = "", right = ""
+  for place, letter in on_wheels(tab).bytes {
+    if tile_at(tab, place).distance(hub) < radius { left.push(letter) } else { right.push(letter) }
+  }
+
+  "{left} {right}"
+}
+
+pub fn number_in(text: Str?) -> F64 { text?.to_float() else panic("not a number") }
+
+// The first two groups in the drawing are the wheels, and then come the tiles.
+pub fn tile_at(tab: BrowserTab, place: Int) -> Point {
+  drawn_at(tab, ".machine > g:nth-of-type({place + 3})")
+}
+
+fn drawn_at(tab: BrowserTab, selector: Str) -> Point {
+  moved = tab.attribute(css(selector), "transform") else panic("it isn't drawn")
+  numbers = moved.replace("translate(", "").replace(")", "")
+  (across, down) = numbers.cut(' ')
+  Point { x: number_in(across), y: number_in(down) }
+}
 
 // The two letters that the row shows as meeting.
 pub fn meeting(tab: BrowserTab) -> Text { tab.texts(css(".word .meeting")).join("") }

@@ -1,6 +1,6 @@
 import test_tabs { BrowserTab, css, open_tab, wait }
 import ./geometry { Point }
-import ./helpers { meeting, on_wheels, open_paused }
+import ./helpers { meeting, number_in, on_wheels, open_paused, tile_at }
 
 with test_tabs
 
@@ -72,22 +72,13 @@ test "a held arrow repeats, but only once the wheels have caught up" {
   }
 }
 
-fn number_in(text: Str?) -> F64 { text?.to_float() else panic("not a number") }
-
 // The letters that are drawn nearest to the middle of the gate, from the left and from the right.
 fn at_the_gate(tab: BrowserTab) -> Text {
   gate = ["x", "y", "width", "height"].map(name => number_in(tab.attribute(css(".gate"), name)))
   middle = Point { x: gate[0] + gate[2] / 2.0, y: gate[1] + gate[3] / 2.0 }
 
   var tiles = List<(u8, Point)>()
-  for place, letter in on_wheels(tab).bytes {
-    // The first two groups are the wheels.
-    moved =
-      tab.attribute(css(".machine > g:nth-of-type({place + 3})"), "transform") else panic("no tile")
-    numbers = moved.replace("translate(", "").replace(")", "")
-    (across, down) = numbers.cut(' ')
-    tiles.push((letter, Point { x: number_in(across), y: number_in(down) }))
-  }
+  for place, letter in on_wheels(tab).bytes { tiles.push((letter, tile_at(tab, place))) }
 
   tiles.sort_with((one, other) => one.1.distance(middle) < other.1.distance(middle))
   left = tiles.first_where(tile => tile.1.x < middle.x) else panic("no left tile")

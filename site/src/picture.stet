@@ -3,12 +3,12 @@ import ./geometry { mix }
 import ./morph { Morph }
 import ./play
 import ./puzzle { word }
-import ./rounds { drawings_at }
+import ./rounds { drawings_for }
 
 const morph_ms = 900.0
 
 pub view Picture() {
-  live ends = drawings_at(play.position)
+  live ends = drawings_for(play.game.puzzle)
   live stages = Morph(@ends.0, @ends.1)
   live progress = play.game.progress()
   var shown = @progress

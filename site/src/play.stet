@@ -117,7 +117,7 @@ pub fn next_round() {
 task open_linked_or_kept_round {
   linked = linked_puzzle() catch refusal {
     toasts.show(
-      "The words in that link can't be played. {refusal.reason}",
+      "The {refusal.subject} in that link can't be played. {refusal.reason}",
       kind: :warning,
       duration: 10s,
     )
@@ -133,7 +133,7 @@ task open_linked_or_kept_round {
   }
 }
 
-// This is none if the link is to another pair, or the other mode.
+// This is none if the link is to another pair, other wheels or the other mode.
 fn kept_game(linked: Puzzle?) -> Game? {
   round = try saved.kept_round
   round.resumed(linked else try round.puzzle())

@@ -47,11 +47,13 @@ pub fn Round.puzzle(self) -> Puzzle {
   Puzzle.between(@start, @target) catch _ { panic("these words were solved in the build") }
 }
 
-// This is none for a player's own words.
+// This is none for a player's own words, and for a built-in pair on other wheels.
 pub fn position_of(played: Puzzle) -> Int? { built_in.find_where(it => it.title == played.title()) }
 
-pub fn drawings_at(position: Int?) -> (Drawing, Drawing) {
-  if position is some(i) { (built_in[i].before, built_in[i].after) } else { (egg, chick) }
+// A built-in pair has its pictures on any wheels.
+pub fn drawings_for(played: Puzzle) -> (Drawing, Drawing) {
+  found = built_in.first_where(it => it.title == played.usual_title()) else return (egg, chick)
+  (found.before, found.after)
 }
 
 // A visit picks up at the first round that hasn't been won.
