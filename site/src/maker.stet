@@ -7,10 +7,11 @@ import ./wheels { most_letters }
 pub view Maker() {
   var start = ""
   var target = ""
+  var left = ""
   var refusal: Refusal? = none
 
   fn submit() {
-    made = Puzzle.between(@start, @target) catch why {
+    made = Puzzle.typed(@start, @target, @left) catch why {
       @refusal = why
       return
     }
@@ -26,6 +27,10 @@ pub view Maker() {
     </p>
     <label>"Turn this word" <input autofocus autocomplete="off" value={edit @start}/></label>
     <label>"Into this one" <input autocomplete="off" value={edit @target}/></label>
+    <label>
+      "Letters on the left wheel"
+      <input inputmode="numeric" autocomplete="off" placeholder="Optional" value={edit @left}/>
+    </label>
     if @refusal is some(refusal) { <p role="alert" class="alert danger">{refusal.reason}</p> }
     <footer><button class="primary">"Put them on the wheels"</button></footer>
   </form>

@@ -1,11 +1,12 @@
 import test_tabs { BrowserTab, css, open_tab, role, wait }
-import ./helpers { in_row, meeting, open_paused, status, swap, tally }
+import ./helpers { by_wheel, in_row, laps, meeting, open_paused, status, swap, tally }
 
 with test_tabs
 
-fn submit(tab: BrowserTab, start: Str, target: Str) {
+fn submit(tab: BrowserTab, start: Str, target: Str, left: Str = "") {
   tab.type("Turn this word", start)
   tab.type("Into this one", target)
+  tab.type("Letters on the left wheel", left)
   tab.click("Put them on the wheels")
 }
 
@@ -79,4 +80,72 @@ test "a no-break space is ignored after a pasted word, but refused inside one" {
 test "no-break spaces are ignored at either end of either word in a link" {
   tab = open_tab("/?turn=%C2%A0%20listen%20%C2%A0&into=%20%C2%A0silent%C2%A0%C2%A0")
   expect in_row(tab) == "LISTEN" and tab.address() == "/?turn=listen&into=silent"
+}
+
+test "the chosen wheels set the par, and go in the address unless they're the usual ones" {
+  tab = open_paused()
+  for (start, target, left, split, par, ending) in [
+    ("alert", "alter", "3", "ALE RT", 2, "&left=3"),
+    ("alert", "alter", "", "AL ERT", 4, ""),
+    ("stop", "pots", " 3 ", "STO P", 4, "&left=3"),
+    ("lemons", "melons", "", "LEMO NS", 3, ""),
+    ("lemons", "melons", "4", "LEMO NS", 3, ""),
+    ("lemons", "melons", "1", "L EMONS", 1, "&left=1"),
+  ] {
+    tab.click("Your own words")
+    submit(tab, start, target, left: left)
+    expect tab.address() == "/?turn={start}&into={target}{ending}"
+    friend = open_tab(tab.address(), browser: "friend")
+    for it in [tab, friend] {
+      expect by_wheel(it) == split and tally(it).starts_with("0 {par} ")
+    }
+
+    friend.close()
+  }
+}
+
+test "a number is refused with its reason, after any fault in the words, and the game is left" {
+  tab = open_paused()
+  swap(tab, "EM")
+  tab.click("Your own words")
+  for (start, target, left, reason) in [
+    ("stop", "pots", "0", "Each wheel needs at least one of the word's letters."),
+    ("stop", "pots", "2", "The two wheels can't be the same size."),
+    ("stop", "pots", "4", "Each wheel needs at least one of the word's letters."),
+    ("stop", "pots", "1.5", "Give the letters on the left wheel as a whole number, in digits."),
+    ("stop", "pots", "one", "Give the letters on the left wheel as a whole number, in digits."),
+    ("stop", "pot", "9", "No swaps can do that. Both words need exactly the same letters."),
+    (
+      "lemons",
+      "melons",
+      "2",
+      "No swaps can do that on those wheels, since some letters never meet.",
+    ),
+  ] {
+    submit(tab, start, target, left: left)
+    expect tab.texts(css("form [role=alert]")) == [reason]
+    expect in_row(tab) == "LMEON" and tally(tab) == "1 1 2/5" and tab.address() == "/"
+  }
+
+  tab.type("Letters on the left wheel", "1")
+  expect tab.count(css("form [role=alert]")) == 0
+}
+
+test "the switch and Restart keep the chosen wheels, and the form keeps the mode" {
+  set_time_limit(120s)
+  tab = open_paused()
+  tab.click("Your own words")
+  submit(tab, "triangle", "integral", left: "7")
+  expect by_wheel(tab) == "TRIANGL E" and tally(tab) == "0 9 0/8"
+  tab.click("Lap challenge")
+  tab.press("space")
+  tab.click("Restart")
+  expect by_wheel(tab) == "TRIANGL E" and laps(tab) == "Lap 1 of 4, 28 steps left"
+  expect tab.address() == "/?turn=triangle&into=integral&left=7&mode=laps"
+
+  tab.click("Your own words")
+  submit(tab, "earth", "heart", left: "4")
+  expect laps(tab) == "Lap 1 of 4, 16 steps left"
+  tab.click("Lap challenge")
+  expect by_wheel(tab) == "EART H" and tab.address() == "/?turn=earth&into=heart&left=4"
 }
