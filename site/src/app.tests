@@ -171,3 +171,30 @@ test "in a challenge too, the whole game is in view, whatever it has to say" {
   wait(3s)
   expect_all_in_view(tab, width, height)
 }
+
+test "on chosen wheels, all eight letters and both marks are in view on a small phone" {
+  set_time_limit(120s)
+  tab = open_paused(
+    each(
+      "/?turn=triangle&into=integral&left=7",
+      "/?turn=triangle&into=integral&left=1",
+      "/?turn=abcdefgh&into=hgefcdba&left=6",
+      "/?turn=abcdefgh&into=abehgdcf&left=2",
+    )
+  )
+  tab.set_frame_rate(10)
+  tab.resize(320, 568)
+  for _ in 0..2 {
+    expect_all_in_view(tab, 320, 568)
+    drawing = tab.bounding_box(css(".machine"))
+    parts = tab.bounding_boxes(css(".machine .face, .wheel-mark, .frame-mark"))
+    expect parts.size == 12
+    for i, part in parts {
+      expect is_on_screen(part, 320, 568) and not parts[..i].any(other => other.overlaps(part))
+      expect drawing.y <= part.y <= drawing.y + drawing.height - part.height
+    }
+
+    expect tab.bounding_boxes(css(".machine .face")).all(tile => tile.width >= 19.0)
+    tab.click("Lap challenge")
+  }
+}

@@ -1,6 +1,6 @@
 // Where the wheels and their letters are drawn. A wheel's radius and its teeth are in proportion to
-// its letters, so the two roll on each other as real gears would. Only a wheel with one letter may
-// be larger than that, since its tile would hide it.
+// its letters, so the two roll on each other as real gears would. Only a wheel with one or two
+// letters may be larger than that, since its tiles would hide it.
 import math { tau }
 import ./geometry { Point, origin }
 import ./wheels { Wheels }
@@ -11,9 +11,13 @@ pub const height = 440.0
 const teeth_per_letter = 8
 const largest_radius = 188.0
 const largest_tile = 37.0
+const readable_tile = 30.0
 const tile_to_rim = 28.0
 const least_tile_gap = 26.0
 const least_radius = 90.0
+
+// This has room for two readable tiles.
+const radius_for_two = 102.0
 
 // `unit` is the radius for each letter, which sets the size of the teeth on both wheels.
 pub data Gear { center: Point, radius: F64, unit: F64, letters: Int, is_left: Bool }
@@ -24,8 +28,7 @@ pub fn Gears.of(wheels: Wheels) -> Gears {
     (width / 2.0 - 16.0) / F64(wheels.size()),
     largest_radius / F64(max(wheels.left, wheels.right)),
   )
-  left = max(least_radius, unit * F64(wheels.left))
-  right = max(least_radius, unit * F64(wheels.right))
+  (left, right) = (radius_for(wheels.left, unit), radius_for(wheels.right, unit))
   y = height / 2.0 + 10.0
 
   Gears {
@@ -44,10 +47,15 @@ pub fn Gears.of(wheels: Wheels) -> Gears {
       is_left: false,
     },
     tile_radius: min(
-      min(largest_tile, 0.8 * unit),
+      (0.8 * unit).clamp(readable_tile, largest_tile),
       tile_that_fits(min(left, right), min(wheels.left, wheels.right)),
     ),
   }
+}
+
+fn radius_for(letters: Int, unit: F64) -> F64 {
+  share = unit * F64(letters)
+  if share >= least_radius { share } else if letters == 1 { least_radius } else { radius_for_two }
 }
 
 // The radius of the largest tiles that a wheel has room for.

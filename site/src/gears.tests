@@ -1,4 +1,4 @@
-import ./helpers { splits }
+import ./helpers { splits, usual_splits }
 
 test "the letters that a press would swap are drawn nearest to where the wheels touch" {
   (left, right) = splits[each(0..splits.size)]
@@ -33,4 +33,10 @@ test "the wheels fit the drawing, and each has tiles on it that are large enough
     expect radius < center.x < width - radius and radius < center.y < height - radius
     expect gears.socket(place, 0.0).distance(center) + gears.tile_radius < radius
   }
+}
+
+test "any new split has tiles as large as those of the longest built-in rounds" {
+  (left, right) = splits[each(usual_splits.size..splits.size)]
+  longest = Gears.of(Wheels { left: 3, right: 5 })
+  expect Gears.of(Wheels { left, right }).tile_radius > longest.tile_radius - 0.1
 }

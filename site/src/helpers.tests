@@ -3,8 +3,13 @@ import ./geometry { Point }
 import ./wheels { WheelSize }
 
 // Every way that a puzzle is split, unless its wheels are chosen.
-pub const splits: List<(WheelSize, WheelSize)> = [
+pub const usual_splits: List<(WheelSize, WheelSize)> = [
   (1, 2), (1, 3), (2, 3), (2, 4), (4, 2), (1, 5), (3, 4), (3, 5),
+]
+
+pub const splits: List<(WheelSize, WheelSize)> = usual_splits + [
+  (2, 1), (3, 1), (1, 4), (3, 2), (4, 1), (5, 1), (1, 6), (2, 5), (4, 3), (5, 2), (6, 1),
+  (1, 7), (2, 6), (5, 3), (6, 2), (7, 1),
 ]
 
 pub fn on_wheels(tab: BrowserTab) -> Text { tab.texts(css(".machine .tile > text")).join("") }

@@ -127,12 +127,19 @@ test "however many moves are made at once, the drawing catches up in two seconds
 }
 
 test "a wheel with one letter shows all round its tile, and nothing covers its mark" {
-  tab = open_paused(
-    each("/?turn=cat&into=act", "/?turn=stop&into=pots", "/?turn=rescue&into=secure")
+  (on_left, on_right) = (".wheel.lemon", ".wheel:not(.lemon)")
+  (link, side) = each(
+    ("/?turn=cat&into=act", on_left),
+    ("/?turn=stop&into=pots", on_left),
+    ("/?turn=rescue&into=secure", on_left),
+    ("/?turn=stressed&into=desserts&left=1", on_left),
+    ("/?turn=cat&into=act&left=2", on_right),
+    ("/?turn=stressed&into=desserts&left=7", on_right),
   )
+  tab = open_paused(link)
   tab.resize(320, 568)
   (wheel, mark) =
-    (tab.bounding_box(css(".lemon .rind")), tab.bounding_box(css(".lemon .wheel-mark")))
+    (tab.bounding_box(css("{side} .rind")), tab.bounding_box(css("{side} .wheel-mark")))
   expect wheel.width > 2.0 * tab.bounding_boxes(css(".machine .face"))[0].width
   expect mark.width >= 10.0 and mark.y >= wheel.y
   expect not tab.bounding_boxes(css(".machine .tile, .gate")).any(box => box.overlaps(mark))

@@ -149,3 +149,14 @@ test "the switch and Restart keep the chosen wheels, and the form keeps the mode
   tab.click("Lap challenge")
   expect by_wheel(tab) == "EART H" and tab.address() == "/?turn=earth&into=heart&left=4"
 }
+
+test "on a small phone, the form shows its longest refusal and its button without scrolling" {
+  tab = open_paused()
+  tab.resize(320, 568)
+  tab.click("Your own words")
+  submit(tab, "lemons", "melons", left: "2")
+  wait(1s)
+  (frame, title) = (tab.bounding_box(css("dialog")), tab.bounding_box(css("dialog h2")))
+  button = tab.bounding_box("Put them on the wheels")
+  expect frame.y <= title.y and button.y + button.height <= frame.y + frame.height
+}

@@ -1,5 +1,5 @@
 import random
-import ./helpers { splits }
+import ./helpers { usual_splits }
 
 expect Puzzle.between("lemon", "melon").par() == 1
 expect Puzzle.between(" Lemon ", "MELON").title() == "lemon into melon"
@@ -38,7 +38,7 @@ test "any shuffle of up to eight letters is accepted, and its solution works" (s
   var letters = copy start
   for step in puzzle.solution { letters = puzzle.wheels.swapped(letters, step) }
   expect letters == target
-  expect splits.has((puzzle.wheels.left, puzzle.wheels.right))
+  expect usual_splits.has((puzzle.wheels.left, puzzle.wheels.right))
 }
 
 // No two letters are alike, and a separate program found no arrangement that's farther away.
