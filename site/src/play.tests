@@ -137,27 +137,33 @@ fn Model.stars(self, par: Int) -> Int {
   if @before_swaps.size <= par + 2 { 2 } else { 1 }
 }
 
-// The short words are there so that drawn keys often win.
-table Words   | start: Str | target: Str | split: Int | par: Int | laps: Int | lap: Int {
-  cat         | "CAT"      | "ACT"       | 1          | 1        | 0         | 2
-  tea         | "TEA"      | "ATE"       | 1          | 2        | 0         | 2
-  lemon       | "LEMON"    | "MELON"     | 2          | 1        | 0         | 6
-  sacred      | "SACRED"   | "SCARED"    | 2          | 1        | 0         | 4
-  lemons      | "LEMONS"   | "MELONS"    | 4          | 3        | 0         | 4
-  cat_laps    | "CAT"      | "ACT"       | 1          | 1        | 1         | 2
-  arm_laps    | "ARM"      | "AMR"       | 1          | 3        | 2         | 2
-  lemon_laps  | "LEMON"    | "MELON"     | 2          | 1        | 1         | 6
-  lemons_laps | "LEMONS"   | "MELONS"    | 4          | 3        | 2         | 4
+// The short words are there so that drawn keys often win. A number in a name is a chosen split.
+table Words    | start: Str | target: Str | split: Int | par: Int | laps: Int | lap: Int {
+  cat          | "CAT"      | "ACT"       | 1          | 1        | 0         | 2
+  tea          | "TEA"      | "ATE"       | 1          | 2        | 0         | 2
+  lemon        | "LEMON"    | "MELON"     | 2          | 1        | 0         | 6
+  sacred       | "SACRED"   | "SCARED"    | 2          | 1        | 0         | 4
+  lemons       | "LEMONS"   | "MELONS"    | 4          | 3        | 0         | 4
+  cat_laps     | "CAT"      | "ACT"       | 1          | 1        | 1         | 2
+  arm_laps     | "ARM"      | "AMR"       | 1          | 3        | 2         | 2
+  lemon_laps   | "LEMON"    | "MELON"     | 2          | 1        | 1         | 6
+  lemons_laps  | "LEMONS"   | "MELONS"    | 4          | 3        | 2         | 4
+  cat_2        | "CAT"      | "ACT"       | 2          | 3        | 0         | 2
+  lemon_1      | "LEMON"    | "MELON"     | 1          | 1        | 0         | 4
+  cat_2_laps   | "CAT"      | "ACT"       | 2          | 3        | 2         | 2
+  lemon_1_laps | "LEMON"    | "MELON"     | 1          | 1        | 1         | 4
 }
 
 fn Words.link(self) -> Text {
-  "/?turn={@start}&into={@target}" + (if @laps > 0 { "&mode=laps" } else { "" })
+  are_chosen = self is :cat_2 | :lemon_1 | :cat_2_laps | :lemon_1_laps
+  left = if are_chosen { "&left={@split}" } else { "" }
+  "/?turn={@start}&into={@target}{left}" + (if @laps > 0 { "&mode=laps" } else { "" })
 }
 
 fn Words.begun(self) -> Model { Model(@start, @target, @split, @laps * @lap) }
 
 fn Model.leads_on(self, key: Key) -> Bool {
-  @is_done() and key == :space and @target == "MELON".bytes
+  @is_done() and key == :space and @target == "MELON".bytes and @first.right == 2
 }
 
 fn press_in_both(tab: BrowserTab, edit model: Model, key: Key) {

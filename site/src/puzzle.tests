@@ -115,3 +115,11 @@ test "a challenge goes by the chosen wheels, and keeps them" {
   expect challenge.allowance() == laps and challenge.par() == par
   expect challenge.title() == ordinary.title() and challenge.in_mode(:ordinary) == ordinary
 }
+
+// A separate program found these, and that no words on any wheels need more swaps, or more laps.
+test "the longest puzzles on chosen wheels find their par and laps" {
+  expect Puzzle.typed("abcdefgh", "hcbedgfa", each("1", "7")).par() == 10
+  (target, left) = each(("acdefghb", "1"), ("gabcdefh", "7"))
+  challenge = Puzzle.typed("abcdefgh", target, left).in_mode(:laps)
+  expect challenge.allowance() == 7 and challenge.par() == 8
+}

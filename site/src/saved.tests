@@ -1,6 +1,6 @@
 import test_tabs { css, open_blank_tab, wait }
 import ./helpers {
-  choose_round, in_row, meeting, on_wheels, open_paused, shows_paused, swap, tally,
+  by_wheel, choose_round, in_row, meeting, on_wheels, open_paused, shows_paused, swap, tally,
 }
 
 with test_tabs
@@ -203,4 +203,14 @@ test "a kept round comes back on its chosen wheels, unless they have no solution
   tab.store(:local, round_key, round)
   tab.visit("/")
   expect in_row(tab) == word and tally(tab) == counts
+}
+
+test "a win on some wheels doesn't clear the same words, begun on others in another tab" {
+  (usual, chosen) = ("/?turn=lemon&into=melon", "/?turn=lemon&into=melon&left=1")
+  (won, begun, letters) = each((usual, chosen, "E LMON"), (chosen, usual, "LM EON"))
+  (first, second) = (open_paused(won), open_paused(begun))
+  second.press("space")
+  swap(first, "LM")
+  second.visit("/")
+  expect in_row(first) == "MELON" and by_wheel(second) == letters
 }
