@@ -195,6 +195,13 @@ pub fn Game.record_win(self, edit earned: Scores) {
     other == title or earned.best.get(other) == (old earned).best.get(other)
   }
 
+  // A win on other wheels never changes a built-in round's stars, which are under a usual title.
+  claim if @puzzle.wheels != @puzzle.usual_wheels {
+    every other: Puzzle {
+      earned.stars(other.usual_title()) == (old earned).stars(other.usual_title())
+    }
+  }
+
   if @is_spelled() { earned.record(@puzzle.title(), @stars()) }
 }
 

@@ -39,6 +39,7 @@ pub fn KeptRound.resumed(self, played: Puzzle) -> Game? {
     @is_of(played)
       and identical(back.puzzle, played)
       and back.puzzle.mode() == @mode
+      and back.puzzle.wheels.left == (@left else played.usual_wheels.left)
       and not back.is_spelled()
       and back.swaps == @swaps
       and back.was_hinted == @was_hinted
@@ -71,6 +72,12 @@ pub fn to_keep(latest: Game, earlier: KeptRound?) -> KeptRound? {
     result == earlier
   }
 
+  claim if latest.is_spelled()
+      and earlier is some(round)
+      and (round.left else latest.puzzle.usual_wheels.left) != latest.puzzle.wheels.left {
+    result == earlier
+  }
+
   Game { puzzle: played, swaps, was_hinted, .. } = latest
   if not latest.is_spelled() {
     return KeptRound {
@@ -84,4 +91,20 @@ pub fn to_keep(latest: Game, earlier: KeptRound?) -> KeptRound? {
   }
 
   if (try earlier).is_of(played) { none } else { earlier }
+}
+
+// With no link to go by, an unfinished round's puzzle is made again on its wheels, with its par.
+pub proof fn kept_round_has_the_same_puzzle(latest: Game, earlier: KeptRound?) {
+  require not latest.is_spelled()
+
+  spec played = latest.puzzle
+  claim to_keep(latest, earlier)?.puzzle() is some(again)
+    and again.start == played.start
+    and again.target == played.target
+    and again.wheels == played.wheels
+    and again.end == played.end
+    and again.par() == played.par()
+
+  puzzle.words_read_back(played)
+  if to_keep(latest, earlier)?.puzzle() is some(again) { puzzle.is_the_same_round(again, played) }
 }

@@ -25,6 +25,7 @@ pub type Puzzle {
   pub readonly end: Size? = none,
 }
   claim @start.size == @wheels.size() and @start != @target
+  claim is_all_letters(@start) and is_all_letters(@target)
   // A pair of words with no solution is never offered.
   claim followed(@wheels, @start, @solution) == @target and is_allowed(@solution, @end)
   // Par is the fewest swaps that reach the target, within any allowance.
@@ -38,9 +39,11 @@ pub type Puzzle {
   claim if @end is some(end) {
     @wheels.are_home(end) and takes_more_than(end - @wheels.lap(), @wheels, @start, @target)
   }
-  // The usual wheels split the word as evenly as a solution allows.
+  // The usual wheels split the word as evenly as a solution allows, with the smaller on the left if
+  // it can be. So they depend on nothing but the words.
+  claim not has_no_solution(@usual_wheels, @start, @target)
   claim every other: Wheels {
-    if smaller_of(other) > smaller_of(@usual_wheels) { has_no_solution(other, @start, @target) }
+    if is_preferred(other, @usual_wheels) { has_no_solution(other, @start, @target) }
   }
 
 pub spec fn is_allowed(route: [Size], end: Size?) -> Bool {
@@ -54,6 +57,11 @@ spec fn takes_more_than(steps: Int, split: Wheels, start: Letters, target: Lette
 }
 
 spec fn smaller_of(split: Wheels) -> Int { min(split.left, split.right) }
+
+spec fn is_preferred(split: Wheels, other: Wheels) -> Bool {
+  smaller_of(split) > smaller_of(other)
+    or (smaller_of(split) == smaller_of(other) and split.left < other.left)
+}
 
 spec fn has_no_solution(split: Wheels, start: Letters, target: Letters) -> Bool {
   split.size() != start.size or every route: Route { followed(split, start, route) != target }
@@ -71,6 +79,9 @@ pub fn Puzzle.mode(self) -> Mode {
 
 // How many letters ride the left wheel, or none if the wheels are the usual ones.
 pub fn Puzzle.chosen_left(self) -> Int? {
+  claim (result is none) == (@wheels.left == @usual_wheels.left)
+  claim (result else @usual_wheels.left) == @wheels.left
+
   if @wheels == @usual_wheels { none } else { @wheels.left }
 }
 
@@ -93,6 +104,7 @@ pub fn Puzzle.in_mode(self, mode: Mode) -> Puzzle {
   claim never panics
   claim (result.end is none) == (mode == :ordinary) and result.mode() == mode
   claim result.wheels == @wheels and result.start == @start and result.target == @target
+  claim result.usual_wheels == @usual_wheels
 
   if mode == @mode() { return self }
   if mode == :laps { return @in_fewest_laps() }
@@ -106,6 +118,7 @@ fn Puzzle.in_fewest_laps(self) -> Puzzle {
   claim never panics
   claim result.end is not none
   claim result.wheels == @wheels and result.start == @start and result.target == @target
+  claim result.usual_wheels == @usual_wheels
 
   for laps in 1..=@par() {
     invariant takes_more_than((laps - 1) * @wheels.lap(), @wheels, @start, @target)
@@ -148,6 +161,8 @@ pub fn Puzzle.between(first_word: Str, second_word: Str) -> Puzzle fails Refusal
     result.start == first and result.target == second and result.end is none
   }
 
+  claim if succeeds { result.wheels == result.usual_wheels }
+
   // Any two anagrams of 3 to 8 letters are accepted, and nothing else is.
   claim succeeds
     == (are_letters and sizes_fit and first != second and is_permutation(first, second))
@@ -157,6 +172,7 @@ pub fn Puzzle.between(first_word: Str, second_word: Str) -> Puzzle fails Refusal
   claim if fails :wrong_size { not sizes_fit }
   claim if fails :same_word { first == second }
   claim if fails :no_solution { not is_permutation(first, second) }
+  claim if fails why { why.subject == "words" }
 
   (start, target) = (letters_of(first_word), letters_of(second_word))
   if start == target { fail Refusal.same_word }
@@ -185,8 +201,48 @@ pub fn Puzzle.between(first_word: Str, second_word: Str) -> Puzzle fails Refusal
   panic("any anagram has a solution with one letter on the left wheel")
 }
 
+spec fn can_split(start: Letters, target: Letters, left: Int) -> Bool {
+  any split: Wheels {
+    split.left == left and not has_no_solution(split, start, target)
+  }
+}
+
 // Ordinary play, from what's typed in the form or given in a link. The words are judged first.
 pub fn Puzzle.typed(first_word: Str, second_word: Str, left: Str) -> Puzzle fails Refusal {
+  spec first = unicode.trim(first_word).upper_ascii().bytes
+  spec second = unicode.trim(second_word).upper_ascii().bytes
+  spec given = unicode.trim(left).bytes
+  spec is_number = every byte in given { '0' <= byte <= '9' }
+  spec number = value_of_digits(given, 10)
+  spec words_are_good = Puzzle.between(first_word, second_word) succeeds
+  claim terminates
+  claim never panics
+  claim if succeeds {
+    result.start == first and result.target == second and result.end is none
+  }
+
+  claim if succeeds {
+    if given.is_empty() {
+      result.wheels == result.usual_wheels
+    } else {
+      result.wheels.left == number
+    }
+  }
+
+  // Any split with a solution is accepted, and nothing else is.
+  claim succeeds
+    == (words_are_good and (given.is_empty() or (is_number and can_split(first, second, number))))
+
+  // A fault in the words comes first, and the reason for refusing a number is true.
+  claim if fails why { (why.subject == "wheels") == words_are_good }
+  claim if Puzzle.between(first_word, second_word) fails why { fails why }
+  claim if fails :not_a_number { not is_number }
+  claim if fails :empty_wheel { is_number and not 0 < number < first.size }
+  claim if fails :equal_wheels { is_number and 2 * number == first.size }
+  claim if fails :kept_apart {
+    is_number and 0 < number < first.size and 2 * number != first.size
+  }
+
   usual = Puzzle.between(first_word, second_word)
   digits = unicode.trim(left)
   if digits.is_empty() { return usual }
@@ -199,6 +255,16 @@ pub fn Puzzle.typed(first_word: Str, second_word: Str, left: Str) -> Puzzle fail
 // The same words with this many letters on the left wheel, and the par for those wheels.
 pub fn Puzzle.split_after(self, left: Int) -> Puzzle fails Refusal {
   require @end is none
+  claim terminates
+  claim never panics
+  claim succeeds == can_split(@start, @target, left)
+  claim if succeeds {
+    result.wheels.left == left
+      and result.usual_wheels == @usual_wheels
+      and result.start == @start
+      and result.target == @target
+      and result.end is none
+  }
 
   if left == @wheels.left { return self }
   if not 0 < left < @start.size { fail Refusal.empty_wheel }
@@ -224,3 +290,36 @@ pub fn Puzzle.title(self) -> Text {
 }
 
 pub fn Puzzle.usual_title(self) -> Text { "{word(@start)} into {word(@target)}" }
+
+// A win on chosen wheels can't be taken for one on the usual wheels, of these words or any others.
+pub proof fn chosen_wheels_have_their_own_title(chosen: Puzzle, other: Puzzle) {
+  require chosen.wheels != chosen.usual_wheels
+  claim chosen.title() != other.usual_title()
+}
+
+// What a link or a kept round holds is enough to settle the wheels, the allowance and the par.
+pub proof fn is_the_same_round(one: Puzzle, other: Puzzle) {
+  require one.start == other.start and one.target == other.target
+  require one.chosen_left() == other.chosen_left() and one.mode() == other.mode()
+  claim one.wheels == other.wheels and one.end == other.end and one.par() == other.par()
+
+  prove one.wheels == other.wheels
+
+  has_no_more_laps(one, other)
+  has_no_more_laps(other, one)
+}
+
+// Reading back what a link holds gives the same words on the same wheels, with the same par.
+pub proof fn a_link_gives_the_same_round(sent: Puzzle) {
+  spec left = if sent.chosen_left() is some(number) { "{number}" } else { "" }
+  spec got = Puzzle.typed(word(sent.start), word(sent.target), left).in_mode(sent.mode())
+  claim got.start == sent.start and got.target == sent.target and got.wheels == sent.wheels
+  claim got.end == sent.end and got.par() == sent.par()
+
+  words_read_back(sent)
+  nothing_to_trim(left)
+  prove can_split(sent.start, sent.target, sent.wheels.left)
+  prove Puzzle.typed(word(sent.start), word(sent.target), left) succeeds
+  prove got.usual_wheels == sent.usual_wheels
+  is_the_same_round(got, sent)
+}

@@ -80,3 +80,39 @@ proof fn a_lap_each_is_enough(split: Wheels, start: Letters, route: [Size]) {
     wheels.whole_laps_change_nothing(split, last % split.lap(), route.size - 1)
   }
 }
+
+// The other's solution would be too quick for a longer allowance.
+proof fn has_no_more_laps(one: Puzzle, other: Puzzle) {
+  require one.start == other.start and one.target == other.target and one.wheels == other.wheels
+  claim if one.end is some(end) and other.end is some(other_end) { end <= other_end }
+
+  if one.end is some(end) and other.end is some(other_end) and end > other_end {
+    wheels.home_once_a_lap(one.wheels, end)
+    wheels.home_once_a_lap(one.wheels, other_end)
+    prove other_end <= end - one.wheels.lap()
+    prove is_in_order(other.solution, 0, end - one.wheels.lap())
+  }
+}
+
+proof fn nothing_to_trim(text: Str) {
+  require every byte in text.bytes { '0' <= byte <= 'z' }
+  claim unicode.trim(text) == text
+}
+
+proof fn word_reads_back(letters: Letters) {
+  require is_all_letters(letters) and letters.size <= most_letters
+  claim unicode.trim(word(letters)).upper_ascii().bytes == letters
+
+  utf8_ascii(letters)
+  nothing_to_trim(word(letters))
+}
+
+pub proof fn words_read_back(played: Puzzle) {
+  claim Puzzle.between(word(played.start), word(played.target)) returns again
+    and again.start == played.start
+    and again.target == played.target
+    and again.wheels == played.usual_wheels
+
+  word_reads_back(played.start)
+  word_reads_back(played.target)
+}
