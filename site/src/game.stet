@@ -267,6 +267,7 @@ pub fn Game.spin_home(edit self) -> Size {
     decreases @steps_from_home()
     invariant steps >= 0 and steps + @steps_from_home() == old @steps_from_home()
 
+    proof one_step_into_the_lap(@puzzle.wheels, @step)
     @turn()
     steps += 1
   }

@@ -95,3 +95,8 @@ proof fn fractions_keep_order(one: Int, other: Int, whole: Int) {
   require 1 <= whole <= wheels.most_letters and -whole <= one <= whole and -whole <= other <= whole
   claim (F64(one) / F64(whole) < F64(other) / F64(whole)) == (one < other)
 }
+
+proof fn one_step_into_the_lap(split: Wheels, step: Size) {
+  spec next = step % split.lap() + 1
+  claim (step + 1) % split.lap() == if next == split.lap() { 0 } else { next }
+}
