@@ -303,8 +303,6 @@ pub proof fn is_the_same_round(one: Puzzle, other: Puzzle) {
   require one.chosen_left() == other.chosen_left() and one.mode() == other.mode()
   claim one.wheels == other.wheels and one.end == other.end and one.par() == other.par()
 
-  prove one.wheels == other.wheels
-
   has_no_more_laps(one, other)
   has_no_more_laps(other, one)
 }

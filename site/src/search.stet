@@ -58,6 +58,8 @@ pub fn shortest_route(wheels: Wheels, start: Letters, target: Letters) -> Route?
   frontier[start] = []
   while not frontier.is_empty() {
     decreases most_arrangements - depth
+
+    // This is why there's a limit to what can be seen.
     invariant are_arrangements(start, seen)
     invariant depth + frontier.size <= seen.size <= most_arrangements
     invariant routes_are_right(wheels, start, frontier, depth)

@@ -55,9 +55,6 @@ proof fn is_among_the_unsettled(letters: [u8], target: [u8], unsettled: Int) {
   require is_permutation(letters, target) and 1 <= unsettled <= target.size == letters.size
   require letters[unsettled..] == target[unsettled..]
   claim letters[..unsettled].has(target[unsettled - 1])
-
-  spec wanted = target[unsettled - 1]
-  count_of_concat(letters[..unsettled], letters[unsettled..], wanted)
 }
 
 // The same swaps, each in a lap of its own.
@@ -89,8 +86,6 @@ proof fn has_no_more_laps(one: Puzzle, other: Puzzle) {
   if one.end is some(end) and other.end is some(other_end) and end > other_end {
     wheels.home_once_a_lap(one.wheels, end)
     wheels.home_once_a_lap(one.wheels, other_end)
-    prove other_end <= end - one.wheels.lap()
-    prove is_in_order(other.solution, 0, end - one.wheels.lap())
   }
 }
 
@@ -102,9 +97,6 @@ proof fn nothing_to_trim(text: Str) {
 proof fn word_reads_back(letters: Letters) {
   require is_all_letters(letters) and letters.size <= most_letters
   claim unicode.trim(word(letters)).upper_ascii().bytes == letters
-
-  utf8_ascii(letters)
-  nothing_to_trim(word(letters))
 }
 
 pub proof fn words_read_back(played: Puzzle) {
@@ -113,6 +105,7 @@ pub proof fn words_read_back(played: Puzzle) {
     and again.target == played.target
     and again.wheels == played.usual_wheels
 
+  // Each word is read as the letters that it was written from.
   word_reads_back(played.start)
   word_reads_back(played.target)
 }
