@@ -107,17 +107,20 @@ These are proved, for all words and any sequence of moves:
 | Ordinary par is the fewest swaps that reach the target on the puzzle's wheels, over any number of laps, and no win takes fewer. | search.stet, puzzle.stet, game.stet |
 | Every puzzle has a challenge, on the same wheels, which allows whole laps and can be won within them in its par. No play wins in fewer laps, or within them in fewer swaps. | finishes.stet, puzzle.stet, game.stet |
 | A challenge's counted swaps are at ever later meetings within its allowance, whatever was turned, undone or kept. A press swaps just when the word is unspelled and its meeting is unused and within the allowance. | game.stet |
-| Every puzzle that can be played has a solution, and no more even split of its word has one. | puzzle.stet |
+| Every puzzle that can be played has a solution on its wheels. Its usual wheels have one too, and no more even split does, nor one as even with fewer letters on the left. | puzzle.stet |
 | Any two different anagrams of 3 to 8 letters from A to Z are accepted, and nothing else is. The reason for a refusal is true. | puzzle.stet |
+| With good words, a blank number gives the usual wheels. Any other is accepted just when it's digits for two different wheels that have a solution, and puts that many letters on the left. A fault in the words comes first, and the reason for a refusal is true. | puzzle.stet |
+| A puzzle's words, number and mode, written as a link has them and read back, give the same words on the same wheels, with the same par and allowance. | puzzle.stet |
 | The search comes back empty only if there's no solution on those wheels. | search.stet |
 | Until the word is spelled there's always a hint. In ordinary play, its swap leaves the word exactly one swap nearer. | game.stet |
 | For as long as a challenge holds a hint, it's true. A swap is the soonest that begins a fewest-swap finish in the steps left. A way back is given only if there's no finish, and reaches one in the fewest undos, and then the fewest steps. | hints.stet, game.stet |
 | The picture's progress is from -1 to 1, and is higher exactly when more letters are right. It's 0 with as many right as at the start, and 1 just when the word is spelled. | game.stet |
 | A win earns the stars that are described above. No swap, undo or turn makes up for a hint. | game.stet |
 | Recording a game changes nothing until its word is spelled. Then it keeps the better of the game's stars and those under its title, and adds, removes or changes no other title's. | game.stet, scores.stet |
+| Recording a game on chosen wheels changes the stars of no words on their usual wheels, as every built-in round is. | puzzle.stet, game.stet |
 | An ordinary game is never passed to the function that saves challenge stars, nor a challenge to the one that saves ordinary stars. | saved.stet |
-| Whatever the browser held, a round that comes back is in the mode that was kept, isn't spelled, and has only letters that its counted swaps reach from the first word. Its wheels are where the last swap was made, or at the marks if there's none. | game.stet, kept.stet |
-| What's kept of any unfinished game gives back its letters, every swap and whether a hint was used, on the same puzzle. A spelled word clears only a kept round of the same words and mode. | kept.stet |
+| Whatever the browser held, a round that comes back is in the mode and on the wheels that were kept, isn't spelled, and has only letters that its counted swaps reach from the first word. Its wheels are where the last swap was made, or at the marks if there's none. | game.stet, kept.stet |
+| What's kept of any unfinished game gives back its letters, every swap and whether a hint was used, on the same puzzle. It makes that puzzle again, with its wheels, par and allowance. A spelled word clears only a kept round of the same words, wheels and mode. | kept.stet |
 | Leaving out the scores that were found to be damaged loses or lowers no other, and adds none. | scores.stet |
 
 Being anagrams isn't enough for a solution on every pair of wheels. On two and four, or four and
@@ -130,8 +133,8 @@ Where the proofs stop:
 - Making a puzzle or its challenge, the searches, finding a hint and spinning home are proved to end
   without a panic, though not how soon. A swap, an undo and a turn can't panic either. The other rules are about calls
   that return.
-- Words are judged after Stet's `unicode.trim` and `upper_ascii`. The proof covers which kind of
-  refusal is given, and not the sentence that's shown for it.
+- Words are judged after Stet's `unicode.trim` and `upper_ascii`, and a number after `unicode.trim`. The
+  proof covers which kind of refusal is given, and not the sentence that's shown for it.
 
 The compiler checks that no handler or task calls `saved.record`, which saves stars, except by way of
 a swap, or `Scores.record` except by way of `Game.record_win`. It also checks that only `saved.record`,
@@ -149,21 +152,25 @@ These are only tested:
   step, and when the wheels pause.
 - That the page records each win, that a round's title names both of its words, and which round a
   visit starts at.
-- That the page saves the round at each change, reads it back and makes the same puzzle from its
-  words, so that a reload loses no swap or hint. play.tests plays two tabs beside a model of that.
+- That the page saves the round at each change and reads it back, so that a reload loses no swap or
+  hint. play.tests plays two tabs beside a model of that.
+- Putting a puzzle's words, number and mode in the address, and finding them there again.
+- That a built-in pair on other wheels has its pictures, and is otherwise shown as homemade.
 - Finding the scores in the saved text, and telling which are damaged.
 - That a kept round changes no score, and that play goes on when nothing can be saved.
 - That the pair which is swapped is the one drawn in the gate, once the wheels have caught up. After
   undos or quick turns that takes up to two seconds, and a press meanwhile swaps the button's pair.
-- That the wheels glide the right way, and that the tiles have room on every split.
+- That the wheels glide the right way, and that the tiles have room and can be read on every split.
 - That a hint can be followed by its words alone, and that a held key acts once, unless it's an arrow.
-- That the smaller wheel is on the left if it can be, and that later rounds have longer words.
+- That later rounds have longer words.
 - That the whole game is in view in both modes with nothing overlapping, on six screens from 320 by
-  568 up, and that nothing covers a one-letter wheel's mark when it's home.
+  568 up, and that nothing covers a one-letter wheel's mark when it's home, on either side. The most
+  uneven wheels are tried on the smallest of those screens.
 - The rest of what the page shows and does: the pictures, the timing, links and the layout.
 
-The page waits while it searches. Eight different letters can take most of a second to set up as a
-challenge. The few arrangements of them that need three laps take about two, and a hint there over one.
+The page waits while it searches. In Chromium, eight different letters take up to a second to set up, in
+either mode, and a hint usually less. The slowest are the two arrangements in 40,320 that need seven
+laps beside a one-letter wheel, where a way back takes about two seconds.
 
 Tests check which notes go to the speaker, but not how the browser plays them. Stet's pages are
 experimental, and this one has been tried only in Chromium.
