@@ -105,22 +105,23 @@ These are proved, for all words and any sequence of moves:
 | The letters in a game are always the first word's, moved by just the swaps that were counted. | game.stet |
 | A game is won exactly when the target is spelled and both wheels are at their marks. Spinning a spelled word home wins it, by the end of that lap. | game.stet |
 | Ordinary par is the fewest swaps that reach the target on the puzzle's wheels, over any number of laps, and no win takes fewer. | search.stet, puzzle.stet, game.stet |
-| Every puzzle has a challenge, on the same wheels, which allows whole laps and can be won within them in its par. No play wins in fewer laps, or within them in fewer swaps. | finishes.stet, puzzle.stet, game.stet |
-| A challenge's counted swaps are at ever later meetings within its allowance, whatever was turned, undone or kept. A press swaps just when the word is unspelled and its meeting is unused and within the allowance. | game.stet |
-| Every puzzle that can be played has a solution on its wheels. Its usual wheels have one too, and no more even split does, nor one as even with fewer letters on the left. | puzzle.stet |
+| Every puzzle has a challenge on the same wheels, which can be won in its laps and its par. It can't be won in fewer laps, or in those laps with fewer swaps. | finishes.stet, puzzle.stet, game.stet |
+| In a challenge, each swap that counts comes later than the one before, and within the allowance, even after an undo or a reload. A press swaps unless the word is spelled, the meeting is used or the laps have run out. | game.stet |
+| Every puzzle that can be played has a solution on its wheels. Its usual wheels are the most even split that has one, with the smaller wheel on the left if there's a tie. | puzzle.stet |
 | Any two different anagrams of 3 to 8 letters from A to Z are accepted, and nothing else is. The reason for a refusal is true. | puzzle.stet |
-| With good words, a blank number gives the usual wheels. Any other is accepted just when it's digits for two different wheels that have a solution, and puts that many letters on the left. A fault in the words comes first, and the reason for a refusal is true. | puzzle.stet |
-| A puzzle's words, number and mode, written as a link has them and read back, give the same words on the same wheels, with the same par and allowance. | puzzle.stet |
+| Leaving "Letters on the left wheel" blank gives the usual wheels. A number in digits puts that many on the left, if the wheels then differ in size and have a solution. Anything else is refused. A fault in the words comes first, and the reason for a refusal is true. | puzzle.stet |
+| A puzzle's words and number, written out and read back in the same mode, give the same words on the same wheels, with the same par and allowance. Carrying all three in a link is only tested. | puzzle.stet |
 | The search comes back empty only if there's no solution on those wheels. | search.stet |
 | Until the word is spelled there's always a hint. In ordinary play, its swap leaves the word exactly one swap nearer. | game.stet |
-| For as long as a challenge holds a hint, it's true. A swap is the soonest that begins a fewest-swap finish in the steps left. A way back is given only if there's no finish, and reaches one in the fewest undos, and then the fewest steps. | hints.stet, game.stet |
+| A challenge's hint is never out of date. It gives the soonest swap that begins a finish with the fewest swaps in the steps left. Only if there's no finish does it give a way back to one, by the fewest undos and then the fewest steps. | hints.stet, game.stet |
 | The picture's progress is from -1 to 1, and is higher exactly when more letters are right. It's 0 with as many right as at the start, and 1 just when the word is spelled. | game.stet |
 | A win earns the stars that are described above. No swap, undo or turn makes up for a hint. | game.stet |
-| Recording a game changes nothing until its word is spelled. Then it keeps the better of the game's stars and those under its title, and adds, removes or changes no other title's. | game.stet, scores.stet |
-| Recording a game on chosen wheels changes the stars of no words on their usual wheels, as every built-in round is. | puzzle.stet, game.stet |
-| An ordinary game is never passed to the function that saves challenge stars, nor a challenge to the one that saves ordinary stars. | saved.stet |
-| Whatever the browser held, a round that comes back is in the mode and on the wheels that were kept, isn't spelled, and has only letters that its counted swaps reach from the first word. Its wheels are where the last swap was made, or at the marks if there's none. | game.stet, kept.stet |
-| What's kept of any unfinished game gives back its letters, every swap and whether a hint was used, on the same puzzle. It makes that puzzle again, with its wheels, par and allowance. A spelled word clears only a kept round of the same words, wheels and mode. | kept.stet |
+| Stars are saved under a round's title, such as "ocean into canoe", and only once the word is spelled. That title keeps the better of its old and new stars, and the others are left alone. | game.stet, scores.stet |
+| A win on chosen wheels never changes a built-in round's stars. The proved part is that it changes none under a plain title, such as "ocean into canoe". That built-in rounds have plain titles is only tested. | puzzle.stet, game.stet |
+| A win goes only to the code that saves its own mode's stars. That the two modes are stored apart is only tested. | saved.stet |
+| Whatever the browser held, a round that comes back has the mode and wheels that were kept, and isn't spelled. Its letters are the first word's, moved by just its swaps. Its wheels stand where the last swap was made, or at the marks if there's none. | game.stet, kept.stet |
+| What's kept of an unfinished game is enough to bring back its words, wheels, par and allowance, its letters, every swap and whether a hint was used. | kept.stet |
+| Spelling a word never clears a kept round that's on other wheels or in the other mode. | kept.stet |
 | Leaving out the scores that were found to be damaged loses or lowers no other, and adds none. | scores.stet |
 
 Being anagrams isn't enough for a solution on every pair of wheels. On two and four, or four and
@@ -143,18 +144,19 @@ a swap, or `Scores.record` except by way of `Game.record_win`. It also checks th
 It's proved that `sound.tune` sends nothing to the speaker while the page is muted, and the compiler
 checks that nothing else calls the speaker.
 
-These are only tested:
+Besides the parts that the table names, these are only tested:
 
 - That each key and button makes its move, and that the page shows the game as it stands, with a
   challenge's lap and steps left. play.tests compares it with a plain model, on drawn keys.
-- That the two modes' stars go under different keys, and are shown in the right places.
-- That a challenge's hint stays for as long as is said above, that its pair next meets at the hinted
-  step, and when the wheels pause.
-- That the page records each win, that a round's title names both of its words, and which round a
-  visit starts at.
+- That each mode's stars are shown in the right places.
+- That the blue tiles are the hint's pair, and in a challenge next meet at the hinted step. Also how
+  long a challenge's hint stays, and when the wheels pause.
+- That the page records each win, and which round a visit starts at.
+- That each pair of words, and each split of it, has a title of its own, and so its own stars.
+- That a kept round of other words is told apart, so that a win doesn't clear it and a link doesn't
+  open it.
 - That the page saves the round at each change and reads it back, so that a reload loses no swap or
   hint. play.tests plays two tabs beside a model of that.
-- Putting a puzzle's words, number and mode in the address, and finding them there again.
 - That a built-in pair on other wheels has its pictures, and is otherwise shown as homemade.
 - Finding the scores in the saved text, and telling which are damaged.
 - That a kept round changes no score, and that play goes on when nothing can be saved.
