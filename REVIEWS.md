@@ -41,3 +41,44 @@ still proved. The committed code has neither slip.
 - A kept round was matched without its target word. A win would then clear another pair's round.
 
 Also, the proof about links never writes or reads a mode, and no claim says which tiles a hint marks.
+
+## 2027-01-08, again, at 084f168
+
+**No bug found.** I looked where the review above didn't, on the release build, in Chromium only:
+
+- Running wheels: 2,880 random moves in 24 games, at all three speeds, with uneven frames, and with pauses
+  and dialogs in the middle of a swap. Each press traded the button's pair, which was the one at the gate
+  once the wheels had caught up. Every spelled word came home, and a reload gave the same picture.
+- Touch, with double taps on Next round and on cards in Rounds that lie over Hint, Restart or the switch.
+- Held Enter, Caps Lock, modifier keys, a dialog that has lost the focus, a word that's still being
+  composed when the form is sent, and a selection that's dragged out of the form.
+- A tab that's frozen in a challenge, Back to an unfinished round, and one round open in two tabs.
+- Pictures of all 24 splits at 320 by 568, the widest letters, dark mode and high contrast.
+- All twelve rounds in a row by their hints, with the picture after each swap.
+- The three-lap puzzles on wheels of three and five. The switch takes about 1.5 seconds, and a way back
+  under one.
+
+### For the owner to decide
+
+The four above still stand, since the code hasn't changed. These are new, worst first.
+
+5. **A challenge's hint can cost a star and go before it can be read.** Open
+   `?turn=lemon&into=melon&mode=laps`, let the wheels run, and press H just as L and M are parting. The
+   hint showed for about a tenth of a second, and the wheels ran on. Turning back and swapping then earned
+   two stars. README.md allows it, since a hint goes when its meeting has passed.
+6. **Space with Shift held presses the button that has the focus, and can lose the round.** In
+   `?turn=earth&into=heart`, click Restart, make two swaps by the keys, and press Shift and Space. The round
+   restarts, and a reload doesn't bring it back. README.md says "Space always presses the big button", so
+   this is a bug if that's meant to include Shift.
+7. **A second tab on the same round overwrites its swaps and its hint.** Open `?turn=earth&into=heart` in
+   two tabs. In the first, ask for a hint and swap at steps 0 and 1. In the second, swap at step 0. Reload
+   the first, and it has one swap and no hint, so finishing in par earns three stars. README.md allows it,
+   since the last change is the one that's kept.
+8. **In a dark high-contrast theme, the Lap challenge switch can't be seen.** With `forced-colors: active`
+   and a dark scheme, only its label and border are drawn. The target's letters under the word, and the
+   marks above the wheels, are dark green on black.
+9. **On a slow device, the slowest hint freezes the page with no sign of work.** In
+   `?turn=abcdefgh&into=acdefghb&left=1&mode=laps`, swap at steps 0 and 1, run out of laps and press H.
+   That took 2.8 seconds here, and 22 with the processor slowed six times. At that speed, setting up
+   teardrop into predator and getting its first hint each took under 2.
+10. **The letter keys do nothing on a Russian layout.** I tried U, H and R, which type г, р and к there.
