@@ -1,6 +1,6 @@
-import test_tabs { css, wait }
+import test_tabs { css, open_tab, wait }
 import ./helpers {
-  in_row, laps, open_challenge, open_paused, press_all, shows_paused, status, swap, tally,
+  in_row, laps, meeting, open_challenge, open_paused, press_all, shows_paused, status, swap, tally,
 }
 
 with test_tabs
@@ -54,6 +54,49 @@ test "running wheels leave a hint behind, and only a way back pauses them, each 
   press_all(tab, "h p h")
   wait(5s)
   expect status(tab).ends_with("Turn back 1 step.") and shows_paused(tab)
+}
+
+test "a hint that's asked for as its letters part is still there ten seconds later" {
+  tab = open_tab("/?turn=lemon&into=melon&mode=laps")
+  tab.click("Mute")
+
+  // Step 3 ends at 6.4 seconds.
+  wait(6.33s)
+  tab.press("h")
+  wait(10s)
+  expect shows_paused(tab) and laps(tab) == "Lap 1 of 1, 3 steps left"
+  expect status(tab) == "Swap the blue L and M when they meet."
+  in_the_gate = ["194.2", "324.2"].flat_map(
+    x => tab.texts(css(".hinted[transform='translate({x} 230.0)'] > text"))
+  )
+  expect in_the_gate == ["L", "M"]
+  tab.press("space")
+  wait(2s)
+  expect in_row(tab) == "MELON" and tab.count(css(".prize .earned")) == 2
+}
+
+test "a hint that's already showing pauses the wheels again, and goes once they run past it" {
+  tab = open_tab("/?turn=lemon&into=melon&mode=laps")
+  tab.set_frame_rate(10)
+  for steps_left in [6, 5] {
+    tab.click("Hint")
+    wait(5s)
+    expect shows_paused(tab) and laps(tab) == "Lap 1 of 1, {steps_left} steps left"
+    tab.click("Pause")
+    wait(2s)
+  }
+
+  wait(1.5s)
+  expect tab.count(css(".hinted")) == 4 and laps(tab) == "Lap 1 of 1, 3 steps left"
+  wait(1.4s)
+  expect tab.count(css(".hinted")) == 0 and laps(tab) == "Lap 1 of 1, 2 steps left"
+}
+
+test "in ordinary play, a hint leaves the wheels running" {
+  tab = open_tab("/?turn=lemon&into=melon")
+  tab.click("Hint")
+  wait(3s)
+  expect not shows_paused(tab) and meeting(tab) == "LO" and tab.count(css(".hinted")) == 4
 }
 
 test "a way back still counts as a hint after a reload" {
