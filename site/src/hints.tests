@@ -92,6 +92,34 @@ test "a hint that's already showing pauses the wheels again, and goes once they 
   expect tab.count(css(".hinted")) == 0 and laps(tab) == "Lap 1 of 1, 2 steps left"
 }
 
+type Key = space | left | right | u | r | h | p
+
+// A key, and the tenths of a second that pass before it.
+data Press { tenths: u8, key: Key }
+type Presses = List<Press> where it.size <= 6
+
+test "whenever a challenge's hint is asked for, nothing changes until the player's next move" (
+  presses: Presses,
+  last_tenths: u8,
+) {
+  set_time_limit(120s)
+  tab = open_tab("/?turn=bread&into=beard&mode=laps")
+  tab.set_frame_rate(10)
+  tab.click("Mute")
+  for press in presses + [Press { tenths: last_tenths, key: :h }] {
+    wait(100ms * (Int(press.tenths) % 60))
+    asked_at = laps(tab)
+    tab.press(press.key.name)
+    if press.key != :h or tab.is_disabled("Hint") { continue }
+
+    // This is long enough for running wheels to use up both laps.
+    shown = tab.screen()
+    wait(20s)
+    expect tab.screen() == shown and laps(tab) == asked_at and shows_paused(tab)
+    expect ["blue", "Undo", "Turn back"].any(advice => status(tab).contains(advice))
+  }
+}
+
 test "in ordinary play, a hint leaves the wheels running" {
   tab = open_tab("/?turn=lemon&into=melon")
   tab.click("Hint")
