@@ -56,12 +56,14 @@ round, Rounds and Your own words keep the mode.
   returns to the lap and step of its swap, which can then be made again.
 - If the last lap ends with the word unspelled, the wheels stop and it's "Out of laps". Swap and Turn
   ahead do nothing, and Turn back or Undo leaves the wheels paused. Restart leaves Pause as it was.
+- Asking for a hint pauses the wheels at that step, even if one is already showing, and they stay
+  paused until you press Pause. So a hint never goes by itself. In ordinary play, the wheels run on.
 - A hint shows the next swap of a finish with the fewest swaps in the steps left, and the soonest if
   several tie. It goes when its meeting has passed, and at any swap, undo or turn back, since steps
   that are given back may allow a better finish.
-- If no finish is left, a hint pauses and gives the shortest way back to one. That's the fewest swaps
-  to undo, and then the fewest steps to turn back, even if one more undo would save presses. It counts
-  down as you follow it, and goes when you're there or make a swap. Both kinds cost the third star.
+- If no finish is left, a hint gives the shortest way back to one. That's the fewest swaps to undo, and
+  then the fewest steps to turn back, even if one more undo would save presses. It counts down as you
+  follow it, and goes when you're there or make a swap. Both kinds cost the third star.
 - Stars are on the same scale, against the challenge's par, and are saved apart. **Rounds** shows both
   kinds, and a round's second picture once it's won in either mode.
 - Where a challenge's words are in the address, `&mode=laps` follows them. A link with any other mode,
@@ -150,7 +152,8 @@ Besides the parts that the table names, these are only tested:
   challenge's lap and steps left. play.tests compares it with a plain model, on drawn keys.
 - That each mode's stars are shown in the right places.
 - That the blue tiles are the hint's pair, and in a challenge next meet at the hinted step. Also how
-  long a challenge's hint stays, and when the wheels pause.
+  long a challenge's hint stays, and when the wheels pause. hints.tests asks for one at drawn moments
+  of a running game, and sees that nothing changes until the player's next move.
 - That the page records each win, and which round a visit starts at.
 - That each pair of words, and each split of it, has a title of its own, and so its own stars.
 - That a kept round of other words is told apart, so that a win doesn't clear it and a link doesn't

@@ -43,10 +43,10 @@ test "a hint leads back to a finish, and the next goes when its meeting has pass
   expect status(tab).starts_with("The wheels are paused.") and tab.count(css(".hinted")) == 0
 }
 
-test "running wheels leave a hint behind, and only a way back pauses them, each time it's asked" {
+test "running wheels leave a hint behind, and a way back pauses them, each time it's asked" {
   tab = open_challenge()
   tab.set_frame_rate(10)
-  press_all(tab, "p h")
+  press_all(tab, "h p")
   wait(4s)
   expect tab.count(css(".hinted")) == 4 and not shows_paused(tab)
   wait(2s)

@@ -82,7 +82,8 @@ pub fn show_hint() {
     saved.keep(@game)
   }
 
-  if @game.way_back() is not none and not @is_paused { toggle_pause() }
+  // Running wheels would carry a challenge's hint away before it could be read.
+  if @mode == :laps and not @is_paused { toggle_pause() }
 }
 
 pub fn begin_round(round: Round) {
