@@ -1,5 +1,5 @@
 import test_tabs { css, open_blank_tab, open_tab, wait }
-import ./helpers { in_row, meeting, open_paused, status, swap, tally }
+import ./helpers { in_row, meeting, open_paused, press_all, status, swap, tally }
 
 with test_tabs
 
@@ -59,6 +59,29 @@ test "Space swaps just once, whichever button was last clicked" {
   tab.click("Swap M and E")
   tab.press("space")
   expect tally(tab) == "3 1 2/5"
+}
+
+test "Shift and Space swaps once, and Space with Ctrl, Alt or Meta leaves the round alone" {
+  button = each("Restart", "Undo", "Hint", "Lap challenge")
+  tab = open_paused("/?turn=earth&into=heart")
+  tab.click("Restart")
+  press_all(tab, "space right space right")
+  tab.focus(button)
+  for keys in ["ctrl+space", "alt+space", "meta+space"] {
+    tab.press(keys)
+    expect in_row(tab) == "TRAEH"
+      and tally(tab).starts_with("2 ")
+      and tab.count(css(".hinted")) == 0
+  }
+
+  tab.key_down("shift")
+  tab.key_down("space")
+  for _ in 0..3 { tab.key_repeat("space") }
+  tab.key_up("space")
+  tab.key_up("shift")
+  expect in_row(tab) == "THAER" and tally(tab).starts_with("3 ")
+  tab.reload()
+  expect in_row(tab) == "THAER" and tally(tab).starts_with("3 ")
 }
 
 test "keys can't disturb a spelled word, which comes home even while paused" {
