@@ -1,4 +1,4 @@
-import test_tabs { css, open_blank_tab, open_tab, wait }
+import test_tabs { BrowserTab, css, open_blank_tab, open_tab, wait }
 import ./helpers { in_row, meeting, open_paused, press_all, status, swap, tally }
 
 with test_tabs
@@ -82,6 +82,75 @@ test "Shift and Space swaps once, and Space with Ctrl, Alt or Meta leaves the ro
   expect in_row(tab) == "THAER" and tally(tab).starts_with("3 ")
   tab.reload()
   expect in_row(tab) == "THAER" and tally(tab).starts_with("3 ")
+}
+
+const every_button: List<Text> = [
+  "Rounds",
+  "Your own words",
+  "How to play",
+  "Unmute",
+  "Lap challenge",
+  css(".big"),
+  "Turn back",
+  "Pause",
+  "Turn ahead",
+  "Undo",
+  "Restart",
+  "Hint",
+  css(".toast button"),
+  css("[role=alert] button"),
+]
+
+// A link's warning and a failed save each bring a button, and a swap enables Undo.
+fn open_with_every_button(browser: Str) -> BrowserTab {
+  tab = open_tab("/?turn=apple&into=grape", browser: browser)
+  tab.set_storage_full(true)
+  tab.click("Pause")
+  tab.click("Mute")
+  tab.press("space")
+  expect tab.count(css("button")) == every_button.size
+  tab
+}
+
+test "whatever has the focus and whatever is held, Space presses the big button or none" {
+  set_time_limit(120s)
+  button = every_button[each(0..every_button.size)]
+  (tab, plain) = (open_with_every_button("tab"), open_with_every_button("plain"))
+  for combination in 0..16 {
+    var held = List<Text>()
+    for bit, key in ["shift", "ctrl", "alt", "meta"] {
+      if (combination >> bit) & 1 == 1 { held.push(key) }
+    }
+
+    tab.focus(button)
+    for key in held + ["space"] { tab.key_down(key) }
+    for key in held + ["space"] {
+      tab.key_repeat("space")
+      tab.key_up(key)
+    }
+
+    if held.all(key => key == "shift") { plain.press("space") }
+    expect tab.screen() == plain.screen()
+  }
+}
+
+test "Space doesn't press a button that the mouse is holding down" {
+  tab = open_tab("/?turn=earth&into=heart")
+  tab.click("Pause")
+
+  // A swap is heard, so this runs in Chromium.
+  tab.press("space")
+  tab.hover("Restart")
+  tab.pointer_down()
+  press_all(tab, "ctrl+space space")
+  expect tally(tab) == "2 4 0/5"
+}
+
+test "in a dialog, Space and Enter press the button that has the focus" {
+  tab = open_paused()
+  tab.click("How to play")
+  tab.press_in("Brisk", each("space", "shift+space", "ctrl+space", "enter"))
+  expect tab.attribute("Brisk", "aria-pressed") == "true" and tally(tab) == "0 1 3/5"
 }
 
 test "keys can't disturb a spelled word, which comes home even while paused" {
