@@ -21,7 +21,8 @@ teardrop into a predator. There are twelve rounds, from five letters up to eight
 - A space at either end of a typed or linked word is ignored, whether it's plain, no-break or another
   of Unicode's. Inside a word it's refused.
 
-Outside a dialog, Space always presses the big button. Enter presses whichever has the focus.
+Outside a dialog, Space presses the big button, with or without Shift, and never any other. With Ctrl,
+Alt or Meta it presses none. Enter presses whichever has the focus.
 
 ## Choosing the wheels
 
@@ -150,6 +151,8 @@ Besides the parts that the table names, these are only tested:
 
 - That each key and button makes its move, and that the page shows the game as it stands, with a
   challenge's lap and steps left. play.tests compares it with a plain model, on drawn keys.
+- That Space presses no button but the big one. It's tried on each, with every mix of Shift, Ctrl, Alt
+  and Meta.
 - That each mode's stars are shown in the right places.
 - That the blue tiles are the hint's pair, and in a challenge next meet at the hinted step. Also how
   long a challenge's hint stays, and when the wheels pause. hints.tests asks for one at drawn moments
