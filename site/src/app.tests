@@ -198,3 +198,52 @@ test "on chosen wheels, all eight letters and both marks are in view on a small 
     tab.click("Lap challenge")
   }
 }
+
+const sideways: List<(Int, Int)> = [(568, 320), (667, 375), (844, 390), (540, 400)]
+
+test "on a phone on its side, the whole game is in view in both modes, and with a hint" {
+  set_time_limit(120s)
+  (width, height) = sideways[each(0..sideways.size)]
+  tab = open_tab(each("/?turn=teardrop&into=predator", "/?turn=triangle&into=integral&left=7"))
+  tab.set_frame_rate(10)
+  tab.resize(width, height)
+  for _ in 0..2 {
+    expect_all_in_view(tab, width, height)
+    tab.press("h")
+    expect_all_in_view(tab, width, height)
+    tab.click("Lap challenge")
+  }
+}
+
+const phones: List<(Int, Int)> = sideways + [(320, 568)]
+
+fn expect_clear_of_the_controls(tab: BrowserTab, message: Str, width: Int, height: Int) {
+  // It slides into place.
+  wait(1s)
+  box = tab.bounding_box(message)
+  expect is_on_screen(box, width, height) and not tab.overflows_horizontally(message)
+  expect tab.bounding_boxes(css(".big, .tool")).filter(it => it.overlaps(box)).is_empty()
+}
+
+test "on a phone, a link's longest warning covers neither Swap nor a tool" {
+  (width, height) = phones[each(0..phones.size)]
+  tab = open_tab("/?turn=abcdefgh&into=abcdehgf&left=6")
+  tab.set_frame_rate(10)
+  tab.resize(width, height)
+  expect tab.has_text(css(".toast"), "since some letters never meet.")
+  expect_clear_of_the_controls(tab, css(".toast"), width, height)
+}
+
+test "on a phone, each dialog has Close at the right of its title" {
+  (width, height) = (320, 568)
+  tab = open_paused()
+  tab.resize(width, height)
+  for panel in ["Rounds", "Your own words", "How to play"] {
+    tab.click(panel)
+    wait(1s)
+    (title, close) = (tab.bounding_box(css("dialog h2")), tab.bounding_box("Close"))
+    expect title.x + title.width <= close.x and is_on_screen(close, width, height)
+    expect title.y <= close.y + close.height / 2.0 <= title.y + title.height
+    tab.click("Close")
+  }
+}
