@@ -3,6 +3,10 @@ import ./helpers { in_row, meeting, on_wheels, open_paused, press_all, status, s
 
 with test_tabs
 
+const sideways: List<(Int, Int)> = [(568, 320), (667, 375), (844, 390), (540, 400)]
+const phones: List<(Int, Int)> = sideways + [(320, 568), (360, 640), (375, 667), (390, 800)]
+const screens: List<(Int, Int)> = phones + [(768, 1024), (1280, 650)]
+
 test "the first screen shows the word, its target and what's out of place" {
   tab = open_tab("/")
   expect tab.texts(css("h1")) == ["lemon into melon"]
@@ -117,11 +121,13 @@ fn expect_all_in_view(tab: BrowserTab, width: Int, height: Int) {
   for (drawn, least) in [(".picture", 80.0), (".word", 70.0), (".machine", 140.0)] {
     expect tab.bounding_box(css(drawn)).height >= least
   }
+
+  expect tab.bounding_boxes(css(".face")).all(tile => tile.width >= 19.0)
 }
 
 test "from the start to a win, the whole game is in view, and nothing overlaps" {
   set_time_limit(120s)
-  (width, height) = each((320, 568), (360, 640), (375, 667), (390, 800), (768, 1024), (1280, 650))
+  (width, height) = screens[each(0..screens.size)]
 
   // The longest round, a title of the widest letters, and the shortest words.
   words = each("turn=teardrop&into=predator", "turn=mmmmmmmw&into=wmmmmmmm", "turn=cat&into=act")
@@ -144,7 +150,7 @@ test "from the start to a win, the whole game is in view, and nothing overlaps" 
 
 test "in a challenge too, the whole game is in view, whatever it has to say" {
   set_time_limit(120s)
-  (width, height) = each((320, 568), (360, 640), (375, 667), (390, 800), (768, 1024), (1280, 650))
+  (width, height) = screens[each(0..screens.size)]
   tab = open_paused("/?turn=teardrop&into=predator")
   tab.set_frame_rate(10)
   tab.resize(width, height)
@@ -174,6 +180,7 @@ test "in a challenge too, the whole game is in view, whatever it has to say" {
 
 test "on chosen wheels, all eight letters and both marks are in view on a small phone" {
   set_time_limit(120s)
+  (width, height) = each((320, 568), (568, 320), (540, 400))
   tab = open_paused(
     each(
       "/?turn=triangle&into=integral&left=7",
@@ -183,23 +190,20 @@ test "on chosen wheels, all eight letters and both marks are in view on a small 
     )
   )
   tab.set_frame_rate(10)
-  tab.resize(320, 568)
+  tab.resize(width, height)
   for _ in 0..2 {
-    expect_all_in_view(tab, 320, 568)
+    expect_all_in_view(tab, width, height)
     drawing = tab.bounding_box(css(".machine"))
     parts = tab.bounding_boxes(css(".machine .face, .wheel-mark, .frame-mark"))
     expect parts.size == 12
     for i, part in parts {
-      expect is_on_screen(part, 320, 568) and not parts[..i].any(other => other.overlaps(part))
+      expect is_on_screen(part, width, height) and not parts[..i].any(other => other.overlaps(part))
       expect drawing.y <= part.y <= drawing.y + drawing.height - part.height
     }
 
-    expect tab.bounding_boxes(css(".machine .face")).all(tile => tile.width >= 19.0)
     tab.click("Lap challenge")
   }
 }
-
-const sideways: List<(Int, Int)> = [(568, 320), (667, 375), (844, 390), (540, 400)]
 
 test "on a phone on its side, the whole game is in view in both modes, and with a hint" {
   set_time_limit(120s)
@@ -215,7 +219,20 @@ test "on a phone on its side, the whole game is in view in both modes, and with 
   }
 }
 
-const phones: List<(Int, Int)> = sideways + [(320, 568)]
+test "the whole game is in view on any phone on its side" {
+  set_time_limit(120s)
+  tab = open_tab("/?turn=teardrop&into=predator&mode=laps")
+  tab.set_frame_rate(10)
+  tab.press("h")
+
+  // These lie on both sides of each width at which the styles change.
+  for width in [530, 544, 545, 640, 740, 896, 932, 1025, 1153] {
+    for height in [320, 360, 430, 512] {
+      tab.resize(width, height)
+      expect_all_in_view(tab, width, height)
+    }
+  }
+}
 
 fn expect_clear_of_the_controls(tab: BrowserTab, message: Str, width: Int, height: Int) {
   // It slides into place.
@@ -225,18 +242,42 @@ fn expect_clear_of_the_controls(tab: BrowserTab, message: Str, width: Int, heigh
   expect tab.bounding_boxes(css(".big, .tool")).filter(it => it.overlaps(box)).is_empty()
 }
 
-test "on a phone, a link's longest warning covers neither Swap nor a tool" {
-  (width, height) = phones[each(0..phones.size)]
-  tab = open_tab("/?turn=abcdefgh&into=abcdehgf&left=6")
+test "on a phone, no warning covers Swap or a tool" {
+  set_time_limit(120s)
+  (link, ending) = each(
+    ("turn=abcdefgh&into=abcdehgf&left=6", "since some letters never meet."),
+    ("turn=apple&into=grape", "exactly the same letters."),
+  )
+  tab = open_tab("/?{link}")
   tab.set_frame_rate(10)
-  tab.resize(width, height)
-  expect tab.has_text(css(".toast"), "since some letters never meet.")
-  expect_clear_of_the_controls(tab, css(".toast"), width, height)
+  for (width, height) in phones {
+    tab.resize(width, height)
+    tab.reload()
+    expect tab.has_text(css(".toast"), ending)
+    expect_clear_of_the_controls(tab, css(".toast"), width, height)
+
+    // The warning mustn't stand in the way of the dialogs either.
+    tab.click("Your own words")
+    tab.click("Close")
+  }
+}
+
+test "on a phone, the notice of a failed save covers neither Swap nor a tool" {
+  tab = open_paused()
+  tab.set_storage_full(true)
+  tab.click("Unmute")
+  for (width, height) in phones {
+    tab.resize(width, height)
+    expect_clear_of_the_controls(tab, css("#notices"), width, height)
+    expect tab.bounding_box(css("body")).height <= F64(height)
+  }
 }
 
 test "on a phone, each dialog has Close at the right of its title" {
-  (width, height) = (320, 568)
+  set_time_limit(120s)
+  (width, height) = phones[each(0..phones.size)]
   tab = open_paused()
+  tab.set_frame_rate(10)
   tab.resize(width, height)
   for panel in ["Rounds", "Your own words", "How to play"] {
     tab.click(panel)
