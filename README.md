@@ -24,6 +24,11 @@ teardrop into a predator. There are twelve rounds, from five letters up to eight
 Outside a dialog, Space presses the big button, with or without Shift, and never any other. With Ctrl,
 Alt or Meta it presses none. Enter presses whichever has the focus.
 
+## Screens
+
+- The whole game is in view without scrolling on a phone, upright from 320 by 568, or on its side from
+  530 by 320. On its side, the tools are under the word, and the picture shrinks before the letters do.
+
 ## Choosing the wheels
 
 A word's usual wheels are its most even split that has a solution, with the smaller on the left if it
@@ -171,9 +176,9 @@ Besides the parts that the table names, these are only tested:
 - That the wheels glide the right way, and that the tiles have room and can be read on every split.
 - That a hint can be followed by its words alone, and that a held key acts once, unless it's an arrow.
 - That later rounds have longer words.
-- That the whole game is in view in both modes with nothing overlapping, on six screens from 320 by
-  568 up, and that nothing covers a one-letter wheel's mark when it's home, on either side. The most
-  uneven wheels are tried on the smallest of those screens.
+- That the whole game is in view in both modes with nothing overlapping, on ten screens, four of them
+  phones on their side, and that nothing covers a one-letter wheel's mark when it's home, on either
+  side. The most uneven wheels are tried on the smallest of those screens.
 - The rest of what the page shows and does: the pictures, the timing, links and the layout.
 
 The page waits while it searches. In Chromium, eight different letters take up to a second to set up, in

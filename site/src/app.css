@@ -68,7 +68,7 @@ main {
 }
 
 /* On an upright screen, the switch and the tally move beside the picture so that the whole game fits. */
-@media (max-width: 56rem) and (orientation: portrait), (max-width: 34rem) {
+@media (max-width: 56rem) and (orientation: portrait), (max-width: 33rem) {
   .page {
     --picture-height: max(6.5rem, 19dvh);
     --word-height: 12.5dvh;
@@ -137,4 +137,36 @@ main {
   h1 { font-size: 1.2rem; }
   main { align-items: start; }
   .object { padding: 0.5rem; }
+}
+
+/* If it's wide enough, the tools go under the card, and the picture and the wheels fill what's left. */
+@media (max-height: 32rem) and (orientation: landscape) and (width > 33rem) {
+  .page { --picture-height: none; --machine-height: none; padding-inline: 0.5rem; }
+  header { margin-bottom: 0.25rem; }
+
+  main {
+    grid-template:
+      "card wheels" 1fr
+      "card advice" auto
+      "tools swap" auto / minmax(min-content, 1fr) minmax(0, 1fr);
+    align-items: stretch;
+    gap: 0.25rem 0.5rem;
+  }
+
+  .object {
+    grid-area: card;
+    grid-template: auto 1fr auto / minmax(0, 1fr) auto;
+    align-items: center;
+    padding: 0.25rem 0.625rem;
+    border-radius: 1.25rem;
+  }
+
+  .object :global(.lap-bar), .object :global(.word) { grid-column: 1 / 3; }
+  .object :global(.picture), .works :global(.machine) { height: 0; min-height: 100%; }
+  .works { display: contents; }
+  .works :global(.machine) { grid-area: wheels; }
+
+  .tally { display: grid; grid-area: 2 / 2; margin: 0; padding: 0; border: 0; }
+  .tally div { display: flex; align-items: baseline; justify-content: space-between; gap: 0.5rem; }
+  .tally dd { font-size: 1.1rem; }
 }

@@ -117,8 +117,10 @@ fn expect_all_in_view(tab: BrowserTab, width: Int, height: Int) {
   title = tab.bounding_box(css("h1"))
   expect title.y + title.height + 4.0 <= tab.bounding_box(css(".object")).y
 
-  // Any smaller than these, and they'd be hard to read.
-  for (drawn, least) in [(".picture", 80.0), (".word", 70.0), (".machine", 140.0)] {
+  // Any smaller than these, and they'd be hard to read. On the lowest screens, the picture gives
+  // way.
+  least_picture = if height < 360 { 70.0 } else { 80.0 }
+  for (drawn, least) in [(".picture", least_picture), (".word", 70.0), (".machine", 140.0)] {
     expect tab.bounding_box(css(drawn)).height >= least
   }
 

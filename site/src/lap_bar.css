@@ -44,7 +44,7 @@ p { display: flex; gap: 0 0.6rem; margin: 0; font-variant-numeric: tabular-nums;
 }
 
 /* On an upright screen, it stands beside the picture and takes no height from the wheels. */
-@media (max-width: 56rem) and (orientation: portrait), (max-width: 34rem) {
+@media (max-width: 56rem) and (orientation: portrait), (max-width: 33rem) {
   .lap-bar {
     display: grid;
     grid-template-rows: auto 2.4em;
