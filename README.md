@@ -30,6 +30,7 @@ Alt or Meta it presses none. Enter presses whichever has the focus.
   530 by 320. On its side, the tools are under the word, and the picture shrinks before the letters do.
 - On a phone, a warning about a link or a failed save lies over the picture, and covers neither Swap nor
   a tool. While a dialog is open it's at the bottom, as it is on a larger screen.
+- A dialog's Close is at the right of its title.
 
 ## Choosing the wheels
 
@@ -181,7 +182,7 @@ Besides the parts that the table names, these are only tested:
 - That the whole game is in view in both modes with nothing overlapping, on ten screens, four of them
   phones on their side, and that nothing covers a one-letter wheel's mark when it's home, on either
   side. The most uneven wheels are tried on the smallest of those screens.
-- That on a phone no warning covers Swap or a tool.
+- That on a phone no warning covers Swap or a tool, and Close is beside its dialog's title.
 - The rest of what the page shows and does: the pictures, the timing, links and the layout.
 
 The page waits while it searches. In Chromium, eight different letters take up to a second to set up, in
