@@ -1,0 +1,94 @@
+#!/usr/bin/env node
+// Looks at the built page's pixels with forced colors on, which a page test has no way to ask for.
+import { setTimeout as sleep } from "node:timers/promises";
+import { withChromium } from "./support/chromium.mjs";
+
+// These are WCAG's least contrasts.
+const forText = 4.5;
+const forShapes = 3;
+
+const contrast = (one, other) => (Math.max(one, other) + 0.05) / (Math.min(one, other) + 0.05);
+
+// The share of pixels that differ plainly between two pictures.
+const changed = (before, after, least) =>
+  before.filter((pixel, i) => contrast(pixel, after[i]) >= least).length / before.length;
+
+// This runs in the page, and gives the luminance of each pixel in each box of a screenshot.
+async function luminances(png, boxes) {
+  const bitmap = await createImageBitmap(new Blob([Uint8Array.from(atob(png), (c) => c.charCodeAt(0))]));
+  const pen = new OffscreenCanvas(bitmap.width, bitmap.height).getContext("2d");
+  pen.drawImage(bitmap, 0, 0);
+  const linear = (byte) => (byte <= 10 ? byte / 3294.6 : ((byte / 255 + 0.055) / 1.055) ** 2.4);
+  return boxes.map(({ x, y, width, height }) => {
+    const { data } = pen.getImageData(x, y, width, height);
+    return Array.from({ length: data.length / 4 }, (_, i) =>
+      0.2126 * linear(data[4 * i]) + 0.7152 * linear(data[4 * i + 1]) + 0.0722 * linear(data[4 * i + 2]));
+  });
+}
+
+let theme, tab;
+
+function expect(holds, what) {
+  if (holds) return;
+  console.log(`failed in the ${theme} theme: ${what}`);
+  process.exitCode = 1;
+}
+
+// This waits until there's a match.
+async function boxesOf(selector) {
+  for (let tries = 0; tries < 600; tries++) {
+    const boxes = await tab.run(
+      (it) => [...document.querySelectorAll(it)].map((found) => found.getBoundingClientRect().toJSON()),
+      selector,
+    );
+    if (boxes.length > 0) return boxes;
+    await sleep(50);
+  }
+
+  throw Error(`${selector} never appeared`);
+}
+
+async function click(selector) {
+  await boxesOf(selector);
+  await tab.run((it) => document.querySelector(it).click(), selector);
+}
+
+async function pixels(boxes) {
+  await tab.run(() => document.getAnimations().forEach((it) => it.finish()));
+  return tab.run(luminances, await tab.screenshot(), boxes);
+}
+
+// Each match has to differ plainly from what's behind it.
+async function expectStandsOut(selector, least) {
+  const setVisibility = (value) =>
+    tab.run((it, to) => document.querySelectorAll(it).forEach((e) => (e.style.visibility = to)), selector, value);
+  const boxes = await boxesOf(selector);
+  const shown = await pixels(boxes);
+  await setVisibility("hidden");
+  const behind = await pixels(boxes);
+  await setVisibility("");
+  expect(shown.every((it, i) => changed(it, behind[i], least) >= 0.04), `${selector} stands out`);
+}
+
+// The places are shares of the way along the track. The knob's differs from two that are alike.
+async function expectKnob(place, emptyPlaces) {
+  const [{ x, y, width, height }] = await boxesOf(".track");
+  const pixelAt = (share) => ({ x: x + width * share, y: y + height / 2, width: 1, height: 1 });
+  const [[knob], [empty], [alsoEmpty]] = await pixels([place, ...emptyPlaces].map(pixelAt));
+  expect(contrast(knob, empty) >= forShapes && empty === alsoEmpty, `the knob is at ${place} of its track`);
+}
+
+await withChromium(async (openTab) => {
+  for (theme of ["dark", "light"]) {
+    // With less motion, the wheels start paused.
+    const media = { "forced-colors": "active", "prefers-color-scheme": theme, "prefers-reduced-motion": "reduce" };
+    const device = { width: 1280, height: 900, media };
+
+    tab = await openTab("turn=earth&into=heart", device);
+    await expectStandsOut(".goal", forText);
+    for (const shape of [".bridge", ".frame-mark", ".track"]) await expectStandsOut(shape, forShapes);
+    await expectKnob(0.25, [0.6, 0.8]);
+    await click("[role=switch]");
+    await expectKnob(0.75, [0.2, 0.4]);
+  }
+});
