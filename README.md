@@ -31,6 +31,9 @@ Alt or Meta it presses none. Enter presses whichever has the focus.
 - On a phone, a warning about a link or a failed save lies over the picture, and covers neither Swap nor
   a tool. While a dialog is open it's at the bottom, as it is on a larger screen.
 - A dialog's Close is at the right of its title.
+- In a high-contrast theme, light or dark, the switch, the target, the bridge, the marks and the stars
+  take the theme's colors. An earned star is solid. The theme's highlight shows that the switch is on,
+  that the wheels are paused, and which speed and round are chosen.
 
 ## Choosing the wheels
 
@@ -183,6 +186,8 @@ Besides the parts that the table names, these are only tested:
   phones on their side, and that nothing covers a one-letter wheel's mark when it's home, on either
   side. The most uneven wheels are tried on the smallest of those screens.
 - That on a phone no warning covers Swap or a tool, and Close is beside its dialog's title.
+- That the text, the marks and each state are plain to see with forced colors on. test/high_contrast.mjs
+  measures that in Chromium's own light and dark themes, and in no others.
 - The rest of what the page shows and does: the pictures, the timing, links and the layout.
 
 The page waits while it searches. In Chromium, eight different letters take up to a second to set up, in
@@ -196,7 +201,7 @@ experimental, and this one has been tried only in Chromium.
 
     stet run --watch                  # serves the page, and needs Node 22.15 or later
     stet prove --thorough
-    stet test --thorough --scripts    # some of the tests need Chromium
+    stet test --thorough --scripts    # some of the tests need Chromium, and the script needs Node
     stet release                      # writes the site to site/dist
 
 Read wheels, search, puzzle and game first, which are the rules. finishes.stet is the challenge's

@@ -34,10 +34,15 @@ function expect(holds, what) {
   process.exitCode = 1;
 }
 
-// Lets the page draw, and skips to the end of its transitions.
+// Waits for the wheels to come to rest, and skips to the end of any transitions.
 const settle = () =>
   tab.run(async () => {
-    await new Promise(requestAnimationFrame);
+    for (let stillFrames = 0; stillFrames < 4; ) {
+      const before = document.body.innerHTML;
+      await new Promise(requestAnimationFrame);
+      stillFrames = document.body.innerHTML === before ? stillFrames + 1 : 0;
+    }
+
     for (const transition of document.getAnimations()) transition.finish();
   });
 
@@ -157,6 +162,7 @@ await withChromium(async (openTab) => {
     await expectStars(".prize", 2);
     await expectStandsOut(".goal.met", forText);
     await expectPlainChange("[data-tip=Pause]");
+    await click("[data-tip=Pause]");
 
     // The round that's being played has colors of its own in the list.
     for (const card of [".round[aria-current=true]", "li:first-child .round[aria-current=false]"]) {

@@ -74,6 +74,10 @@
 .tool :global(svg) { width: 1.3rem; height: 1.3rem; }
 .tool[aria-pressed="true"] { background: var(--ink); color: var(--paper); }
 
+@media (forced-colors: active) {
+  .tool[aria-pressed="true"] { background: Highlight; color: HighlightText; }
+}
+
 @media (max-width: 64rem) {
   [role="status"] { min-height: 2.6em; font-size: 0.9rem; line-height: 1.3; }
   .main-row { min-height: 5.7rem; }

@@ -36,3 +36,7 @@ small, .challenge {
   font-size: 0.8rem;
   white-space: nowrap;
 }
+
+@media (forced-colors: active) {
+  .round[aria-current="true"] { border-color: ButtonText; background: Highlight; color: HighlightText; }
+}

@@ -56,3 +56,11 @@ p { display: flex; gap: 0 0.6rem; margin: 0; font-variant-numeric: tabular-nums;
   button { flex-direction: column; align-items: start; gap: 0.2rem; padding-block: 0.2rem; }
   p { line-height: inherit; }
 }
+
+/* A high-contrast theme would paint the track and the knob in the page's own color. */
+@media (forced-colors: active) {
+  .track { forced-color-adjust: none; padding: 1px; border: 1px solid ButtonText; background: ButtonFace; }
+  .track::before { background: ButtonText; }
+  [aria-checked="true"] .track { background: Highlight; }
+  [aria-checked="true"] .track::before { background: HighlightText; }
+}

@@ -26,3 +26,8 @@ line { stroke: var(--pith); stroke-width: 4; }
 
 .wanted circle { fill: var(--ink); stroke: #fff; stroke-width: 2; }
 .wanted text { fill: #fff; font: 700 17px var(--font-heading); text-anchor: middle; }
+
+@media (forced-colors: active) {
+  .frame-mark { fill: Canvas; stroke: CanvasText; }
+  .home .frame-mark { fill: CanvasText; }
+}

@@ -2,3 +2,8 @@
 .stars span { display: flex; }
 .earned { color: #b07a00; }
 .earned :global(svg) { fill: var(--lemon); }
+
+@media (forced-colors: active) {
+  .stars, .earned { color: inherit; }
+  .earned :global(svg) { fill: currentColor; }
+}

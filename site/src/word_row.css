@@ -13,3 +13,9 @@
 
 .goal { fill: var(--ink); font: 700 24px var(--font-heading); text-anchor: middle; }
 .goal.met { fill: #5f8a70; }
+
+/* A high-contrast theme changes the page behind a drawing, but not the drawing. */
+@media (forced-colors: active) {
+  .bridge { stroke: CanvasText; }
+  .goal, .goal.met { fill: CanvasText; }
+}
