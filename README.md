@@ -106,6 +106,9 @@ A saved score that isn't a whole number from 0 to 3 is ignored, and the others s
 be read at all, as when the text isn't JSON, that mode starts with no stars. Stars and a round that
 were saved before there was a challenge are ordinary ones.
 
+A setting that's damaged or missing takes its usual value, which is Steady or sound on, and the other
+stands. If nothing can be read, both take their usual values.
+
 ## The rules that it keeps
 
 These are proved, for all words and any sequence of moves:
@@ -176,6 +179,7 @@ Besides the parts that the table names, these are only tested:
   hint. play.tests plays two tabs beside a model of that.
 - That a built-in pair on other wheels has its pictures, and is otherwise shown as homemade.
 - Finding the scores in the saved text, and telling which are damaged.
+- That one damaged setting never changes the other.
 - That a kept round changes no score, and that play goes on when nothing can be saved.
 - That the pair which is swapped is the one drawn in the gate, once the wheels have caught up. After
   undos or quick turns that takes up to two seconds, and a press meanwhile swaps the button's pair.
@@ -205,11 +209,11 @@ experimental, and this one has been tried only in Chromium.
     stet release                      # writes the site to site/dist
 
 Read wheels, search, puzzle and game first, which are the rules. finishes.stet is the challenge's
-search, and hints.stet says when its hints are true. The longer lemmas are in proofs/.
-scores.stet and kept.stet have the rules for what saved.stet stores. play.stet has the page's state,
-and app.stet puts its views together. The pictures are in art/, and outline.stet and morph.stet blend
-them. A new round takes two drawings and a line in rounds.stet. Parts are paired in order, so give the
-two like colors, as the face and the cupcake have, or the stages between them turn muddy.
+search, and hints.stet says when its hints are true. The longer lemmas are in proofs/. scores.stet,
+kept.stet and preferences.stet have the rules for what saved.stet stores. play.stet has the page's
+state, and app.stet puts its views together. The pictures are in art/, and outline.stet and morph.stet
+blend them. A new round takes two drawings and a line in rounds.stet. Parts are paired in order, so give
+the two like colors, as the face and the cupcake have, or the stages between them turn muddy.
 
 The page uses Stet's look, icons, dialog, toasts, tooltips and shortcuts. It has nothing that the
 other ready-made parts would fit. The switch is a button and not the look's checkbox, since Space is

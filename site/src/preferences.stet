@@ -10,3 +10,18 @@ Pace is Json
 
 pub data Preferences { pace: Pace = :steady, has_sound: Bool = true }
 Preferences is Json
+
+// A setting that's damaged or missing takes its usual value. This is none if nothing can be read.
+pub fn read_preferences(text: Str) -> Preferences? {
+  // Reading it as a Preferences first is what lets Stet check later changes to that saved type.
+  if json.try_decode<Preferences>(text) is some(intact) { return intact }
+
+  options = json.Options { allow_duplicates: true, keep_deeper_raw: true }
+  saved = json.parse_with(text, options) catch _ { return none }
+  usual = Preferences {}
+
+  Preferences {
+    pace: saved.at("pace").decode<Pace>() catch _ { usual.pace },
+    has_sound: saved.at("has_sound").as_bool() else usual.has_sound,
+  }
+}
