@@ -21,7 +21,7 @@ pub fn read_preferences(text: Str) -> Preferences? {
   usual = Preferences {}
 
   Preferences {
-    pace: saved.at("pace").decode<Pace>() catch _ { usual.pace },
+    pace: Pace.all.first_where(it => saved.at("pace").as_text() == it.name) else usual.pace,
     has_sound: saved.at("has_sound").as_bool() else usual.has_sound,
   }
 }

@@ -10,7 +10,8 @@ live scores_slot = storage.slot("lemon-into-melon.scores", Scores {}, from_text:
 live challenge_scores_slot =
   storage.slot("lemon-into-melon.challenge-scores", Scores {}, from_text: read_scores)
 
-live preferences_slot = storage.slot("lemon-into-melon.preferences", Preferences {}, from_text: read_preferences)
+live preferences_slot =
+  storage.slot("lemon-into-melon.preferences", Preferences {}, from_text: read_preferences)
 
 // This is saved at every swap, so a notice of each failure would get in the way of play.
 live round_slot = storage.slot<KeptRound?>("lemon-into-melon.round", none, shows_notice: false)
