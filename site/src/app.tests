@@ -1,5 +1,7 @@
 import test_tabs { BoundingBox, BrowserTab, css, open_tab, role, wait }
-import ./helpers { in_row, meeting, on_wheels, open_paused, press_all, status, swap, tally }
+import ./helpers {
+  in_row, meeting, on_wheels, open_paused, press_all, status, swap, swap_as_hinted, tally,
+}
 
 with test_tabs
 
@@ -142,8 +144,7 @@ test "from the start to a win, the whole game is in view, and nothing overlaps" 
   while tab.is_enabled("Hint") {
     tab.press("h")
     expect_all_in_view(tab, width, height)
-    while tab.count(css(".meeting.hinted")) < 2 { tab.press("right") }
-    tab.press("space")
+    swap_as_hinted(tab)
   }
 
   wait(3s)
@@ -163,17 +164,12 @@ test "in a challenge too, the whole game is in view, whatever it has to say" {
   }
 
   expect status(tab).contains("Undo 2 swaps, then turn back")
-  while tab.is_enabled("Turn ahead") {
-    tab.press("space")
-    tab.press("right")
-  }
-
+  while tab.is_enabled("Turn ahead") { press_all(tab, "space right") }
   expect_all_in_view(tab, width, height)
   tab.press("r")
   while tab.is_enabled("Hint") {
     tab.press("h")
-    while tab.count(css(".meeting.hinted")) < 2 { tab.press("right") }
-    tab.press("space")
+    swap_as_hinted(tab)
   }
 
   wait(3s)

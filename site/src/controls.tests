@@ -1,5 +1,8 @@
 import test_tabs { BrowserTab, css, open_blank_tab, open_tab, wait }
-import ./helpers { in_row, meeting, open_paused, press_all, status, swap, tally }
+import ./helpers {
+  at_the_gate, in_row, is_squarely_in_the_gate, meeting, open_paused, press_all, shows_paused,
+  status, swap, tally,
+}
 
 with test_tabs
 
@@ -15,10 +18,7 @@ test "paused wheels stay still, turn by hand in both directions, and go on after
   wait(1s)
   expect tab.attribute(css(".lemon .turning"), "transform") == "rotate(180.0)"
   expect tab.attribute(css(".wheel:not(.lemon) .turning"), "transform") == "rotate(-120.0)"
-  in_the_gate = ["194.2", "324.2"].flat_map(
-    x => tab.texts(css(".tile[transform='translate({x} 230.0)'] > text"))
-  )
-  expect in_the_gate == ["L", "O"]
+  expect at_the_gate(tab) == "LO" and is_squarely_in_the_gate(tab)
   expect tab.attribute(css(".bridge"), "d") == "M-121 -28V-42q0 -16 16 -16H49q16 0 16 16V-28"
   expect meeting(tab) == "LO" and tab.count(css(".wheel.home")) == 0
   tab.click("Pause")
@@ -55,7 +55,7 @@ test "a hint marks a best swap, and goes when the letters change" {
 test "Space swaps just once, whichever button was last clicked" {
   tab = open_paused()
   tab.press("space")
-  expect tally(tab) == "1 1 2/5" and tab.attribute("Pause", "aria-pressed") == "true"
+  expect tally(tab) == "1 1 2/5" and shows_paused(tab)
   tab.click("Swap M and E")
   tab.press("space")
   expect tally(tab) == "3 1 2/5"
@@ -155,7 +155,7 @@ test "in a dialog, Space and Enter press the button that has the focus" {
 
 test "keys can't disturb a spelled word, which comes home even while paused" {
   tab = open_tab("/")
-  for key in ["p", "left", "left", "left", "space", "space", "u", "right", "h"] { tab.press(key) }
+  press_all(tab, "p left left left space space u right h")
   wait(3s)
   expect tally(tab) == "1 1 5/5" and tab.count(css(".wheel.home")) == 2
 }
@@ -198,7 +198,7 @@ test "holding Space on See all the rounds leaves the list open" {
 fn screen_after(key: Str, on_button: Str, is_won: Bool, repeats: Int) -> Text {
   tab = open_tab("/?turn=tea&into=ate", browser: "{repeats} repeats")
   tab.click("Mute")
-  for earlier in ["p", "space", "right"] { tab.press(earlier) }
+  press_all(tab, "p space right")
   if is_won { tab.press("space") }
   wait(1.5s)
   expect tab.is_visible(css(".prize")) == is_won

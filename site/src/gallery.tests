@@ -1,5 +1,8 @@
 import test_tabs { css, open_tab, wait }
-import ./helpers { in_row, laps, meeting, open_challenge, open_paused, press_all, swap, tally }
+import ./helpers {
+  challenge_scores_key, choose_round, in_row, laps, meeting, open_challenge, open_paused, press_all,
+  prize, scores_key, swap, tally,
+}
 
 with test_tabs
 
@@ -16,8 +19,7 @@ test "the wheels and the keys wait while the list is open, and the game is there
 test "a round can be chosen while the last is heading home, and that win still counts" {
   tab = open_paused()
   swap(tab, "LM")
-  tab.click("Rounds")
-  tab.click(css(".round strong", text: "raptor into parrot"))
+  choose_round(tab, "raptor into parrot")
   wait(2s)
   expect in_row(tab) == "RAPTOR" and tally(tab) == "0 3 2/6" and meeting(tab) == "RA"
   tab.click("Rounds")
@@ -49,7 +51,7 @@ test "two tabs add to the same scores, and a worse win takes nothing away" {
 
 test "the list shows each round's allowance, its stars in both modes, and two totals" {
   tab = open_challenge(title: "earth into heart")
-  tab.store(:local, "lemon-into-melon.scores", `{"best":{"earth into heart":2}}`)
+  tab.store(:local, scores_key, `{"best":{"earth into heart":2}}`)
   expect laps(tab) == "Lap 1 of 1, 6 steps left"
   for (keys, word) in [
     ("space", "ERATH"),
@@ -62,7 +64,7 @@ test "the list shows each round's allowance, its stars in both modes, and two to
   }
 
   wait(2s)
-  expect tab.count(css(".prize .earned")) == 3
+  expect prize(tab) == 3
   tab.click("Rounds")
   expect tab.count(css("li:nth-child(3) small .earned")) == 2
   expect tab.count(css("li:nth-child(3) .challenge .earned")) == 3
@@ -88,7 +90,7 @@ test "two tabs win the same words in different modes, and neither changes the ot
 test "a damaged challenge score spares the others, and a challenge's win shows its picture" {
   tab = open_tab("/")
   earned = `{"best":{"lemon into melon":1,"bread into beard":9}}`
-  tab.store(:local, "lemon-into-melon.challenge-scores", earned)
+  tab.store(:local, challenge_scores_key, earned)
   tab.click("Rounds")
   expect tab.is_visible("You have 0 of 36 stars.")
   expect tab.is_visible("In the Lap challenge, you have 1 of 36.")

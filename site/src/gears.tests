@@ -1,5 +1,10 @@
 import ./helpers { splits, usual_splits }
 
+test "on the first round's wheels, the two letters that meet are drawn side by side" {
+  gears = Gears.of(Wheels { left: 2, right: 3 })
+  expect gears.socket(1, 0.0).svg() == "194.2 230.0" and gears.socket(2, 0.0).svg() == "324.2 230.0"
+}
+
 test "the letters that a press would swap are drawn nearest to where the wheels touch" {
   (left, right) = splits[each(0..splits.size)]
   sizes = Wheels { left, right }

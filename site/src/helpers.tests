@@ -2,6 +2,12 @@ import test_tabs { BrowserTab, css, open_tab }
 import ./geometry { Point }
 import ./wheels { WheelSize }
 
+// These aren't taken from saved.stet, so that a change there can't lose what's saved unnoticed.
+pub const round_key = "lemon-into-melon.round"
+pub const scores_key = "lemon-into-melon.scores"
+pub const challenge_scores_key = "lemon-into-melon.challenge-scores"
+pub const preferences_key = "lemon-into-melon.preferences"
+
 // Every way that a puzzle is split, unless its wheels are chosen.
 pub const usual_splits: List<(WheelSize, WheelSize)> = [
   (1, 2), (1, 3), (2, 3), (2, 4), (4, 2), (1, 5), (3, 4), (3, 5),
@@ -28,10 +34,10 @@ pub fn by_wheel(tab: BrowserTab) -> Text {
   "{left} {right}"
 }
 
-pub fn number_in(text: Str?) -> F64 { text?.to_float() else panic("not a number") }
+fn number_in(text: Str?) -> F64 { text?.to_float() else panic("not a number") }
 
 // The first two groups in the drawing are the wheels, and then come the tiles.
-pub fn tile_at(tab: BrowserTab, place: Int) -> Point {
+fn tile_at(tab: BrowserTab, place: Int) -> Point {
   drawn_at(tab, ".machine > g:nth-of-type({place + 3})")
 }
 
@@ -42,6 +48,39 @@ fn drawn_at(tab: BrowserTab, selector: Str) -> Point {
   Point { x: number_in(across), y: number_in(down) }
 }
 
+// The centers of the gate's two round ends.
+fn gate_ends(tab: BrowserTab) -> (Point, Point) {
+  sides = ["x", "y", "width", "height"].map(name => number_in(tab.attribute(css(".gate"), name)))
+  (x, y, width, radius) = (sides[0], sides[1], sides[2], sides[3] / 2.0)
+
+  // The gate is drawn a little low, to take in the tiles' lower edges.
+  level = y + radius - 1.0
+  (Point { x: x + radius, y: level }, Point { x: x + width - radius, y: level })
+}
+
+fn tiles(tab: BrowserTab) -> List<(u8, Point)> {
+  letters = on_wheels(tab)
+  List.filled_by(letters.size, place => (letters[place], tile_at(tab, place)))
+}
+
+// The letters that are drawn nearest to the middle of the gate, from the left and from the right.
+pub fn at_the_gate(tab: BrowserTab) -> Text {
+  (left_end, right_end) = gate_ends(tab)
+  middle = Point { x: (left_end.x + right_end.x) / 2.0, y: left_end.y }
+
+  var nearest = tiles(tab)
+  nearest.sort_with((one, other) => one.1.distance(middle) < other.1.distance(middle))
+  left = nearest.first_where(tile => tile.1.x < middle.x) else panic("no left tile")
+  right = nearest.first_where(tile => tile.1.x > middle.x) else panic("no right tile")
+  "{Char(left.0)}{Char(right.0)}"
+}
+
+// Whether a tile is drawn exactly in each end of the gate, as when the wheels have come to rest.
+pub fn is_squarely_in_the_gate(tab: BrowserTab) -> Bool {
+  (left_end, right_end) = gate_ends(tab)
+  [left_end, right_end].all(end => tiles(tab).any(tile => tile.1.svg() == end.svg()))
+}
+
 // The two letters that the row shows as meeting.
 pub fn meeting(tab: BrowserTab) -> Text { tab.texts(css(".word .meeting")).join("") }
 
@@ -49,6 +88,9 @@ pub fn meeting(tab: BrowserTab) -> Text { tab.texts(css(".word .meeting")).join(
 pub fn tally(tab: BrowserTab) -> Text { tab.texts(css(".tally dd")).join(" ") }
 
 pub fn status(tab: BrowserTab) -> Text { tab.texts(css(".controls [role=status]")).join("") }
+
+// The stars that are shown for the win, or 0 until the round is over.
+pub fn prize(tab: BrowserTab) -> Int { tab.count(css(".prize .earned")) }
 
 // This mutes the page too, since sound moves a test to Chromium, which is much slower.
 pub fn open_paused(address: Str = "/", browser: Str = "tab") -> BrowserTab {
@@ -66,6 +108,24 @@ pub fn swap(tab: BrowserTab, pair: Str) {
   }
 
   panic("the letters never met")
+}
+
+// Turns the wheels by hand until the blue pair meets, and swaps it.
+pub fn swap_as_hinted(tab: BrowserTab) {
+  while tab.count(css(".meeting.hinted")) < 2 { tab.press("right") }
+  tab.press("space")
+}
+
+pub fn type_words(tab: BrowserTab, start: Str, target: Str) {
+  tab.type("Turn this word", start)
+  tab.type("Into this one", target)
+}
+
+// Opens the form, and sends it by Enter, with the choice of wheels left alone.
+pub fn enter_own_words(tab: BrowserTab, start: Str, target: Str) {
+  tab.click("Your own words")
+  type_words(tab, start, target)
+  tab.press("enter")
 }
 
 pub fn choose_round(tab: BrowserTab, title: Str) {

@@ -1,6 +1,7 @@
 import test_tabs { css, open_tab, wait }
 import ./helpers {
-  in_row, laps, meeting, open_challenge, open_paused, press_all, shows_paused, status, swap, tally,
+  at_the_gate, in_row, is_squarely_in_the_gate, laps, meeting, open_challenge, open_paused,
+  press_all, prize, shows_paused, status, swap, tally,
 }
 
 with test_tabs
@@ -19,7 +20,7 @@ test "out of laps, a hint says how far to turn back, and that costs the third st
   expect status(tab).starts_with("The wheels are paused.")
   tab.click("Swap L and M")
   wait(2s)
-  expect in_row(tab) == "MELON" and tab.count(css(".prize .earned")) == 2
+  expect in_row(tab) == "MELON" and prize(tab) == 2
 }
 
 test "a hint leads back to a finish, and the next goes when its meeting has passed" {
@@ -66,13 +67,11 @@ test "a hint that's asked for as its letters part is still there ten seconds lat
   wait(10s)
   expect shows_paused(tab) and laps(tab) == "Lap 1 of 1, 3 steps left"
   expect status(tab) == "Swap the blue L and M when they meet."
-  in_the_gate = ["194.2", "324.2"].flat_map(
-    x => tab.texts(css(".hinted[transform='translate({x} 230.0)'] > text"))
-  )
-  expect in_the_gate == ["L", "M"]
+  expect at_the_gate(tab) == "LM" and is_squarely_in_the_gate(tab)
+  expect tab.texts(css(".machine .hinted > text")) == ["L", "M"]
   tab.press("space")
   wait(2s)
-  expect in_row(tab) == "MELON" and tab.count(css(".prize .earned")) == 2
+  expect in_row(tab) == "MELON" and prize(tab) == 2
 }
 
 test "a hint that's already showing pauses the wheels again, and goes once they run past it" {
@@ -133,7 +132,7 @@ test "a way back still counts as a hint after a reload" {
   tab.reload()
   swap(tab, "LM")
   wait(2s)
-  expect tally(tab) == "1 1 5/5" and tab.count(css(".prize .earned")) == 2
+  expect tally(tab) == "1 1 5/5" and prize(tab) == 2
 }
 
 test "the longest search of all gives its way back, and its first swap" {

@@ -1,7 +1,7 @@
 import test_tabs { css, open_tab, wait }
 import ./helpers {
-  choose_round, in_row, laps, meeting, open_challenge, open_paused, press_all, shows_paused, status,
-  swap, tally,
+  choose_round, enter_own_words, in_row, laps, meeting, open_challenge, open_paused, press_all,
+  prize, scores_key, shows_paused, status, swap, tally,
 }
 
 with test_tabs
@@ -16,8 +16,8 @@ test "the switch begins the same words afresh, and forgets a hint" {
   press_all(tab, "right right right space")
   wait(2s)
   expect status(tab) == "MELON in 1 swap. That's par, the fewest that can do it in 1 lap!"
-  expect tab.count(css(".prize .earned")) == 3 and tab.count(css(".wheel.home")) == 2
-  expect tab.stored(:local, "lemon-into-melon.scores") is none
+  expect prize(tab) == 3 and tab.count(css(".wheel.home")) == 2
+  expect tab.stored(:local, scores_key) is none
 
   tab.click("Lap challenge")
   expect in_row(tab) == "LEMON" and laps(tab) == ""
@@ -35,7 +35,7 @@ test "a meeting allows one swap, and turning back stops there" {
   expect laps(tab) == "Lap 1 of 2, 8 steps left"
   press_all(tab, "right right space")
   wait(2s)
-  expect in_row(tab) == "BEARD" and tab.count(css(".prize .earned")) == 3
+  expect in_row(tab) == "BEARD" and prize(tab) == 3
 }
 
 test "only the meetings that are within the allowance are shown as coming" {
@@ -74,10 +74,7 @@ test "Restart, Next round, Rounds and Your own words keep the mode" {
   expect in_row(tab) == "BREAD" and laps(tab) == "Lap 1 of 2, 12 steps left"
   choose_round(tab, "rescue into secure")
   expect laps(tab) == "Lap 1 of 3, 15 steps left"
-  tab.click("Your own words")
-  tab.type("Turn this word", "alert")
-  tab.type("Into this one", "alter")
-  tab.press("enter")
+  enter_own_words(tab, "alert", "alter")
   expect tally(tab) == "0 6 2/5" and laps(tab) == "Lap 1 of 2, 12 steps left"
 }
 

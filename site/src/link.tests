@@ -1,6 +1,7 @@
 import test_tabs { BrowserTab, css, open_tab, wait }
 import ./helpers {
-  by_wheel, choose_round, in_row, laps, open_paused, press_all, shows_paused, swap, tally,
+  by_wheel, choose_round, enter_own_words, in_row, laps, open_paused, press_all, prize, scores_key,
+  shows_paused, swap, tally,
 }
 import ./rounds { built_in }
 
@@ -22,16 +23,10 @@ test "words that are typed or linked can be sent on, until a round is chosen" wi
   var playing = "lemon into melon", is_shared = false
   for step in steps {
     match step {
-      :type_in(words) => {
-        tab.click("Your own words")
-        tab.type("Turn this word", words.start)
-        tab.type("Into this one", words.target)
-        tab.press("enter")
-      }
+      :type_in(words) => enter_own_words(tab, words.start, words.target)
       :follow(words) => tab.visit("/?turn={words.start}&into={words.target}")
       :choose(card) => {
-        tab.click("Rounds")
-        tab.click(css(".round strong", text: built_in[card].title))
+        choose_round(tab, built_in[card].title)
         if playing != built_in[card].title { is_shared = false }
         playing = built_in[card].title
       }
@@ -93,10 +88,7 @@ test "the mode is in the address just when a challenge's words are" with test_ta
     tab.click("Lap challenge")
   }
 
-  tab.click("Your own words")
-  tab.type("Turn this word", "cat")
-  tab.type("Into this one", "act")
-  tab.press("enter")
+  enter_own_words(tab, "cat", "act")
   expect tab.address() == "/?turn=cat&into=act&mode=laps"
 }
 
@@ -106,7 +98,7 @@ test "a built-in pair on other wheels is homemade, with its pictures but not its
     with test_tabs {
   tab = open_paused("/?turn=ocean&into=canoe")
   ocean = picture(tab)
-  tab.store(:local, "lemon-into-melon.scores", `{"best":{"ocean into canoe":1}}`)
+  tab.store(:local, scores_key, `{"best":{"ocean into canoe":1}}`)
   tab.visit("/?turn=ocean&into=canoe&left=3")
   tab.press("p")
   expect tab.is_visible("A homemade round") and picture(tab) == ocean
@@ -121,7 +113,7 @@ test "a built-in pair on other wheels is homemade, with its pictures but not its
   }
 
   wait(2s)
-  expect tab.count(css(".prize .earned")) == 3
+  expect prize(tab) == 3
   tab.click("See all the rounds")
   expect tab.texts(css("li:nth-child(4) small")) == ["Par 5"]
   expect tab.count(css("li:nth-child(4) .earned")) == 1
@@ -152,7 +144,7 @@ test "a challenge on chosen wheels outlasts a reload, and its win isn't the buil
   }
 
   wait(2s)
-  expect tab.count(css(".prize .earned")) == 3
+  expect prize(tab) == 3
   tab.click("Rounds")
   expect tab.count(css(".gallery .earned")) == 0
 }

@@ -1,6 +1,5 @@
 import test_tabs { BrowserTab, css, open_tab, wait }
-import ./geometry { Point }
-import ./helpers { meeting, number_in, on_wheels, open_paused, tile_at }
+import ./helpers { at_the_gate, meeting, open_paused, press_all }
 
 with test_tabs
 
@@ -24,7 +23,7 @@ test "after a key, the wheels glide the right way and the right distance, withou
     ("right right right", "space", 3.0),
   )
   tab = open_paused()
-  for earlier in earlier_keys.split(' ') { tab.press(earlier) }
+  press_all(tab, earlier_keys)
   wait(2s)
 
   var drawn = steps_drawn(tab), moved = 0.0
@@ -72,27 +71,9 @@ test "a held arrow repeats, but only once the wheels have caught up" {
   }
 }
 
-// The letters that are drawn nearest to the middle of the gate, from the left and from the right.
-fn at_the_gate(tab: BrowserTab) -> Text {
-  gate = ["x", "y", "width", "height"].map(name => number_in(tab.attribute(css(".gate"), name)))
-  middle = Point { x: gate[0] + gate[2] / 2.0, y: gate[1] + gate[3] / 2.0 }
-
-  var tiles = List<(u8, Point)>()
-  for place, letter in on_wheels(tab).bytes { tiles.push((letter, tile_at(tab, place))) }
-
-  tiles.sort_with((one, other) => one.1.distance(middle) < other.1.distance(middle))
-  left = tiles.first_where(tile => tile.1.x < middle.x) else panic("no left tile")
-  right = tiles.first_where(tile => tile.1.x > middle.x) else panic("no right tile")
-  "{Char(left.0)}{Char(right.0)}"
-}
-
 test "two seconds after several undos, the pair to swap is back at the gate" {
   tab = open_paused("/?turn=teardrop&into=predator")
-  for _ in 0..6 {
-    tab.press("left")
-    tab.press("space")
-  }
-
+  for _ in 0..6 { press_all(tab, "left space") }
   for _ in 0..6 { tab.press("u") }
   wait(2s)
   expect meeting(tab) == "TP" and at_the_gate(tab) == "TP"
@@ -113,9 +94,7 @@ test "however many moves are made at once, the drawing catches up in two seconds
   tab.set_frame_rate(20)
   if each(false, true) { tab.press("p") }
   for burst in [earlier_keys, keys] {
-    for _ in 0..9 {
-      for key in burst.split(' ') { tab.press(key) }
-    }
+    for _ in 0..9 { press_all(tab, burst) }
   }
 
   // Whirling wheels could pass the right place by chance, so this looks more than once.

@@ -1,11 +1,12 @@
 import test_tabs { BrowserTab, css, open_tab, role, wait }
-import ./helpers { by_wheel, in_row, laps, meeting, open_paused, status, swap, tally }
+import ./helpers {
+  by_wheel, choose_round, in_row, laps, meeting, open_paused, status, swap, tally, type_words,
+}
 
 with test_tabs
 
 fn submit(tab: BrowserTab, start: Str, target: Str, left: Str = "") {
-  tab.type("Turn this word", start)
-  tab.type("Into this one", target)
+  type_words(tab, start, target)
   tab.type("Letters on the left wheel", left)
   tab.click("Put them on the wheels")
 }
@@ -19,8 +20,7 @@ test "your own words get a par, and an address that opens them for a friend" {
 
   friend = open_tab(tab.address(), browser: "friend")
   expect in_row(friend) == "LISTEN" and friend.is_visible("A homemade round")
-  friend.click("Rounds")
-  friend.click(css(".round strong", text: "lemon into melon"))
+  choose_round(friend, "lemon into melon")
   friend.reload()
   expect in_row(friend) == "LEMON"
 }

@@ -2,7 +2,8 @@
 import json
 import test_tabs { BrowserTab, css, wait }
 import ./helpers {
-  choose_round, in_row, laps, meeting, on_wheels, open_paused, shows_paused, status, tally,
+  choose_round, in_row, laps, meeting, on_wheels, open_paused, prize, scores_key, shows_paused,
+  status, tally,
 }
 import ./scores { Scores }
 
@@ -194,7 +195,7 @@ fn expect_shows(tab: BrowserTab, model: Model, words: Words) {
   hints_pair = model.shows_hint and (not model.is_challenge() or model.best_finish() is not none)
   expect tab.count(css(".hinted")) == if hints_pair { 4 } else { 0 }
   expect tab.is_disabled("Undo") == (model.is_done() or model.before_swaps.is_empty())
-  expect tab.count(css(".prize .earned")) == model.stars(words.par)
+  expect prize(tab) == model.stars(words.par)
   if not model.is_challenge() {
     expect laps(tab) == ""
   } else if not model.is_done() {
@@ -268,7 +269,7 @@ test "a visit gets the last round that either tab began or changed, and neither 
 
   // With every round won, a visit that finds nothing kept always starts at lemon.
   all_won = Scores { best: Map.of(rounds.built_in, round => (round.title, 1)) }
-  tabs[0].store(:local, "lemon-into-melon.scores", json.encode(all_won))
+  tabs[0].store(:local, scores_key, json.encode(all_won))
 
   for sitting in sittings + [Sitting { is_in_second: false, keys: [], visit: :no_words }] {
     here = Int(sitting.is_in_second)

@@ -1,10 +1,11 @@
 import test_tabs { BrowserTab, css, open_blank_tab }
+import ./helpers { preferences_key }
 
 with test_tabs
 
 fn open_with_settings(text: Str) -> BrowserTab {
   tab = open_blank_tab()
-  tab.store(:local, "lemon-into-melon.preferences", text)
+  tab.store(:local, preferences_key, text)
   tab.visit("/")
   tab
 }

@@ -1,5 +1,5 @@
 import test_tabs { css, role, wait }
-import ./helpers { in_row, open_paused, swap, tally }
+import ./helpers { in_row, open_paused, swap, swap_as_hinted, tally }
 
 // These were worked out by a separate program.
 const pars = [1, 2, 4, 5, 3, 3, 2, 2, 3, 4, 5, 5]
@@ -39,8 +39,7 @@ test "each round leads to the next, and following the hints wins it in par" with
     expect tab.is_visible(role(:img, "Picture: {start.lower_ascii()}"))
     for _ in 0..par {
       tab.click("Hint")
-      while tab.count(css(".meeting.hinted")) < 2 { tab.click("Turn ahead") }
-      tab.press("space")
+      swap_as_hinted(tab)
     }
 
     wait(3s)

@@ -1,18 +1,15 @@
 import test_tabs { css, open_blank_tab, wait }
 import ./helpers {
-  by_wheel, choose_round, in_row, meeting, on_wheels, open_paused, shows_paused, swap, tally,
+  by_wheel, challenge_scores_key, choose_round, in_row, meeting, on_wheels, open_paused, press_all,
+  prize, round_key, scores_key, shows_paused, swap, tally,
 }
 
 with test_tabs
 
-const round_key = "lemon-into-melon.round"
-const scores_key = "lemon-into-melon.scores"
-const challenge_scores_key = "lemon-into-melon.challenge-scores"
-
 test "a round comes back paused at its last swap, and its swaps can be undone" {
   tab = open_paused()
   choose_round(tab, "earth into heart")
-  for key in ["space", "right", "space", "right"] { tab.press(key) }
+  press_all(tab, "space right space right")
   tab.reload()
   wait(5s)
   expect in_row(tab) == "TRAEH" and on_wheels(tab) == "TRAEH" and tally(tab) == "2 4 1/5"
@@ -30,7 +27,7 @@ test "a hint still counts after a reload, and a spelled word doesn't come back" 
   tab.reload()
   swap(tab, "LM")
   wait(2s)
-  expect tab.count(css(".prize .earned")) == 2
+  expect prize(tab) == 2
   tab.reload()
   expect in_row(tab) == "BREAD" and tally(tab) == "0 2 2/5"
 }
@@ -79,7 +76,7 @@ test "an undo is kept, and a hint outlasts it and any number of reloads" {
   expect in_row(tab) == "LEMON" and tally(tab) == "0 1 3/5"
   swap(tab, "LM")
   wait(2s)
-  expect tab.count(css(".prize .earned")) == 2
+  expect prize(tab) == 2
 }
 
 test "another tab's round stays kept through turns, keys that change nothing, and a win" {
@@ -87,7 +84,7 @@ test "another tab's round stays kept through turns, keys that change nothing, an
   first.press("h")
   second = open_paused("/?turn=earth&into=heart")
   second.press("space")
-  for key in ["right", "left", "u", "h"] { first.press(key) }
+  press_all(first, "right left u h")
   swap(first, "LM")
   second.reload()
   expect in_row(first) == "MELON" and in_row(second) == "ERATH"
@@ -98,7 +95,7 @@ test "keys on a won round don't clear the same words, begun again in another tab
   swap(first, "LM")
   second = open_paused("/?turn=lemon&into=melon")
   second.press("space")
-  for key in ["space", "u", "h"] { first.press(key) }
+  press_all(first, "space u h")
   second.reload()
   expect in_row(second) == "LMEON"
 }
@@ -141,14 +138,14 @@ test "if the browser can't save, play goes on just as it does in one that can" {
   full.set_storage_full(true)
   for tab in [full, roomy] {
     choose_round(tab, "bread into beard")
-    for key in ["space", "h", "u", "r"] { tab.press(key) }
+    press_all(tab, "space h u r")
     swap(tab, "RA")
   }
 
   expect full.screen() == roomy.screen() and full.stored(:local, round_key) is none
   swap(full, "AE")
   wait(2s)
-  expect in_row(full) == "BEARD" and full.count(css(".prize .earned")) == 3
+  expect in_row(full) == "BEARD" and prize(full) == 3
 }
 
 fn kept_bread(swaps: Str, mode: Str = `"laps"`) -> Text {

@@ -1,5 +1,5 @@
 import test_tabs { BrowserTab, css, wait }
-import ./helpers { in_row, open_paused, status, swap }
+import ./helpers { in_row, open_paused, press_all, prize, scores_key, status, swap }
 import ./rounds { built_in }
 
 with test_tabs
@@ -21,7 +21,7 @@ test "par earns three stars, and the next visit starts at the next round" {
   tab.press("h")
   wait(2s)
   expect status(tab) == "MELON in 1 swap. That's par, and it can't be done in fewer!"
-  expect tab.count(css(".prize .earned")) == 3
+  expect prize(tab) == 3
   tab.reload()
   expect in_row(tab) == "BREAD"
 }
@@ -32,22 +32,22 @@ test "a hint costs the third star, until the round is restarted" {
   swap(tab, "LM")
   wait(2s)
   expect status(tab) == "MELON in 1 swap. That's par. Do it without a hint for the third star."
-  expect tab.count(css(".prize .earned")) == 2
+  expect prize(tab) == 2
   tab.click("Restart")
   swap(tab, "LM")
   wait(2s)
-  expect tab.count(css(".prize .earned")) == 3
+  expect prize(tab) == 3
 }
 
 test "a hint still costs the third star after a swap and an undo, which cost nothing themselves" {
   (keys, stars) = each(("h space u", 2), ("space h u", 2), ("space u", 3))
   tab = open_paused()
-  for key in keys.split(' ') { tab.press(key) }
+  press_all(tab, keys)
   expect in_row(tab) == "LEMON" and tab.count(css(".hinted")) == 0
   expect saved_stars(tab) == [0, 0, 0]
   swap(tab, "LM")
   wait(2s)
-  expect tab.count(css(".prize .earned")) == stars and saved_stars(tab) == [stars, 0, 0]
+  expect prize(tab) == stars and saved_stars(tab) == [stars, 0, 0]
 }
 
 test "two swaps over par earn two stars, and a better win later raises just that round's" {
@@ -67,19 +67,19 @@ test "a long way round earns one star" {
   for pair in ["EM", "ME", "LO", "OL", "LM"] { swap(tab, pair) }
   wait(2s)
   expect status(tab) == "MELON in 5 swaps. That's 4 over par."
-  expect tab.count(css(".prize .earned")) == 1
+  expect prize(tab) == 1
 }
 
 test "saved scores that make no sense are ignored" {
   tab = open_paused()
-  tab.store(:local, "lemon-into-melon.scores", `{"best":{"lemon into melon":99}}`)
+  tab.store(:local, scores_key, `{"best":{"lemon into melon":99}}`)
   tab.reload()
   expect in_row(tab) == "LEMON"
 }
 
 fn open_with_scores(text: Str) -> BrowserTab {
   tab = open_paused()
-  tab.store(:local, "lemon-into-melon.scores", text)
+  tab.store(:local, scores_key, text)
   tab.reload()
   tab
 }

@@ -1,5 +1,5 @@
 import test_tabs { open_tab, wait }
-import ./helpers { status, swap }
+import ./helpers { press_all, status, swap }
 
 data SilentSpeaker {}
 
@@ -34,7 +34,7 @@ test "a page stays silent after a reload, until it's unmuted" {
   tab = open_tab("/")
   tab.click("Mute")
   tab.reload()
-  for key in ["space", "u", "h", "left", "right", "p", "r"] { tab.press(key) }
+  press_all(tab, "space u h left right p r")
   expect heard().is_empty()
   tab.click("Unmute")
   tab.press("space")
