@@ -40,7 +40,7 @@ test "the wheels fit the drawing, and each has tiles on it that are large enough
   }
 }
 
-test "any new split has tiles as large as those of the longest built-in rounds" {
+test "wheels that only a player would choose have tiles as large as the longest rounds do" {
   (left, right) = splits[each(usual_splits.size..splits.size)]
   longest = Gears.of(Wheels { left: 3, right: 5 })
   expect Gears.of(Wheels { left, right }).tile_radius > longest.tile_radius - 0.1

@@ -135,7 +135,7 @@ test "a way back still counts as a hint after a reload" {
   expect tally(tab) == "1 1 5/5" and prize(tab) == 2
 }
 
-test "the longest search of all gives its way back, and its first swap" {
+test "eight different letters in three laps get their first swap, and a way back" {
   set_time_limit(120s)
   tab = open_paused("/?turn=abcdefgh&into=abcghdef&mode=laps")
   expect laps(tab) == "Lap 1 of 3, 45 steps left" and tally(tab) == "0 8 3/8"

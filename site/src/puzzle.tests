@@ -42,7 +42,7 @@ test "any shuffle of up to eight letters is accepted, and its solution works" (s
 }
 
 // No two letters are alike, and a separate program found no arrangement that's farther away.
-test "the longest search of all finds its par" {
+test "the longest search on the usual wheels finds its par" {
   puzzle = Puzzle.between("abcdefgh", "bcaeghdf")
   expect puzzle.wheels == Wheels { left: 3, right: 5 } and puzzle.par() == 9
 }
@@ -60,8 +60,8 @@ test "a challenge's par may be more than the ordinary par, which comes back with
   expect ordinary.in_mode(:laps).in_mode(:ordinary) == ordinary
 }
 
-// A separate program found these, and that no words need more laps, or more swaps.
-test "the longest challenges of all find their laps and par" {
+// A separate program found these, and that no words need more laps there, or more swaps.
+test "the longest challenges on the usual wheels find their laps and par" {
   expect laps_and_par("abcdef", "acdefb") == (some(5), 6)
   expect laps_and_par("abcdefgh", "abcghdef") == (some(3), 8)
   expect laps_and_par("abcdefgh", "fbaghced") == (some(2), 11)
