@@ -1,4 +1,5 @@
 import test_tabs { BrowserTab, css, open_tab }
+import ./drawing { Drawing }
 import ./geometry { Point }
 import ./wheels { WheelSize }
 
@@ -88,6 +89,13 @@ pub fn meeting(tab: BrowserTab) -> Text { tab.texts(css(".word .meeting")).join(
 pub fn tally(tab: BrowserTab) -> Text { tab.texts(css(".tally dd")).join(" ") }
 
 pub fn status(tab: BrowserTab) -> Text { tab.texts(css(".controls [role=status]")).join("") }
+
+// This goes by the color of the part that's on top.
+pub fn shows_drawing(tab: BrowserTab, parts: Drawing) -> Bool {
+  color = parts[parts.size - 1].color
+  tab.attribute(css(".picture path:last-child"), "fill")
+    == "rgb({color / 65536} {color / 256 % 256} {color % 256})"
+}
 
 // The stars that are shown for the win, or 0 until the round is over.
 pub fn prize(tab: BrowserTab) -> Int { tab.count(css(".prize .earned")) }

@@ -1,7 +1,7 @@
 import test_tabs { css, open_tab, wait }
 import ./helpers {
-  at_the_gate, in_row, is_squarely_in_the_gate, laps, meeting, open_challenge, open_paused,
-  press_all, prize, shows_paused, status, swap, tally,
+  at_the_gate, choose_round, in_row, is_squarely_in_the_gate, laps, meeting, open_challenge,
+  open_paused, press_all, prize, shows_paused, status, swap, tally,
 }
 
 with test_tabs
@@ -144,4 +144,25 @@ test "eight different letters in three laps get their first swap, and a way back
   for _ in 0..45 { tab.press("right") }
   tab.press("h")
   expect status(tab).starts_with("Out of laps. Turn back ")
+}
+
+test "choosing the challenge that's under way keeps its step and its hint" {
+  tab = open_paused("/?turn=bread&into=beard&mode=laps")
+  press_all(tab, "right right right right space right h")
+  expect status(tab) == "Swap the blue A and E when they meet."
+  choose_round(tab, "bread into beard")
+  expect in_row(tab) == "BAERD" and laps(tab) == "Lap 1 of 2, 7 steps left"
+  expect status(tab) == "Swap the blue A and E when they meet."
+  press_all(tab, "right space")
+  wait(2s)
+  expect in_row(tab) == "BEARD" and prize(tab) == 2
+}
+
+test "the switch drops a challenge's hint, and leaves the wheels as the hint paused them" {
+  tab = open_tab("/?turn=bread&into=beard&mode=laps")
+  tab.press("h")
+  expect shows_paused(tab) and status(tab) == "Swap the blue R and A when they meet."
+  tab.click("Lap challenge")
+  expect laps(tab) == "" and shows_paused(tab) and tab.count(css(".hinted")) == 0
+  expect tab.address() == "/?turn=bread&into=beard"
 }

@@ -1,4 +1,4 @@
-import test_tabs { css, open_tab, wait }
+import test_tabs { becomes_true, css, open_tab, wait }
 import ./helpers {
   choose_round, enter_own_words, in_row, laps, meeting, open_challenge, open_paused, press_all,
   prize, scores_key, shows_paused, status, swap, tally,
@@ -109,4 +109,19 @@ test "the keys still work once the button that was clicked has been disabled" {
   for _ in 0..6 { tab.click("Turn ahead") }
   tab.press("left")
   expect tally(tab) == "1 1 2/5" and laps(tab) == "Lap 1 of 1, 1 step left"
+}
+
+test "a challenge loses no step while a dialog is open, and runs on once it's closed" {
+  tab = open_tab("/?turn=bread&into=beard&mode=laps")
+  tab.set_frame_rate(10)
+  expect becomes_true(5s, () => laps(tab) == "Lap 1 of 2, 11 steps left")
+  for panel in ["How to play", "Your own words"] {
+    tab.click(panel)
+    wait(30s)
+    expect laps(tab) == "Lap 1 of 2, 11 steps left"
+    tab.click("Close")
+  }
+
+  wait(2s)
+  expect laps(tab) == "Lap 1 of 2, 10 steps left" and not shows_paused(tab)
 }

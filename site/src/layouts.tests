@@ -150,6 +150,19 @@ test "the whole game is in view on any phone on its side" {
   }
 }
 
+test "a sideways screen that's too narrow for two columns has one, and scrolls down" {
+  tab = open_tab("/?turn=teardrop&into=predator")
+  tab.set_frame_rate(10)
+  for (width, is_stacked) in [(480, true), (528, true), (530, false)] {
+    tab.resize(width, 320)
+    (word, machine) = (tab.bounding_box(css(".word")), tab.bounding_box(css(".machine")))
+    expect (machine.y >= word.y + word.height) == is_stacked
+    expect (machine.x >= word.x + word.width) == not is_stacked
+    expect (tab.bounding_box(css("body")).height > 320.0) == is_stacked
+    expect not tab.overflows_horizontally(css("html"))
+  }
+}
+
 fn expect_clear_of_the_controls(tab: BrowserTab, message: Str, width: Int, height: Int) {
   // It slides into place.
   wait(1s)

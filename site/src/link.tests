@@ -181,3 +181,14 @@ test "chosen wheels return to the address, until a link to the same words on oth
   tab.visit("/?turn=cat&into=act")
   expect by_wheel(tab) == "C AT" and tally(tab) == "0 1 1/3"
 }
+
+test "a link with no first word is ignored, and one with no second is refused" with test_tabs {
+  link = "/?into=melon&left=1&mode=laps"
+  tab = open_tab(link)
+  expect tab.is_visible("Round 1 of 12") and by_wheel(tab) == "LE MON" and laps(tab) == ""
+  expect tab.count(css(".toast")) == 0 and tab.address() == link
+
+  tab.visit("/?turn=melon")
+  warning = "The words in that link can't be played. Each word needs from 3 to 8 letters."
+  expect tab.is_visible("Round 1 of 12") and tab.has_text(css(".toast"), warning)
+}

@@ -1,6 +1,7 @@
 import test_tabs { BrowserTab, css, open_tab, role, wait }
 import ./helpers {
-  by_wheel, choose_round, in_row, laps, meeting, open_paused, status, swap, tally, type_words,
+  by_wheel, choose_round, in_row, laps, meeting, open_paused, press_all, shows_paused, status, swap,
+  tally, type_words,
 }
 
 with test_tabs
@@ -159,4 +160,20 @@ test "on a small phone, the form shows its longest refusal and its button withou
   (frame, title) = (tab.bounding_box(css("dialog")), tab.bounding_box(css("dialog h2")))
   button = tab.bounding_box("Put them on the wheels")
   expect frame.y <= title.y and button.y + button.height <= frame.y + frame.height
+}
+
+test "in the form, the game's keys only type, and closing it drops what was typed" {
+  tab = open_paused("/?turn=earth&into=heart")
+  tab.press("space")
+  tab.click("Your own words")
+  press_all(tab, "h u r p space r")
+  expect tab.value("Turn this word") == "hurp r"
+  tab.click("Close")
+  expect in_row(tab) == "ERATH" and tally(tab) == "1 4 1/5" and shows_paused(tab)
+  expect tab.count(css(".hinted")) == 0
+
+  tab.click("Your own words")
+  for field in ["Turn this word", "Into this one", "Letters on the left wheel"] {
+    expect tab.value(field) == ""
+  }
 }

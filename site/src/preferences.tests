@@ -36,6 +36,11 @@ test "a damaged sound setting leaves the speed" {
   expect settings(open_with_settings(`{"pace":"brisk","has_sound":"no"}`)) == ("Brisk", true)
 }
 
+test "a setting that the page doesn't know leaves both" {
+  tab = open_with_settings(`{"pace":"brisk","has_sound":false,"volume":3}`)
+  expect settings(tab) == ("Brisk", false)
+}
+
 test "if no setting can be read at all, both take their usual values" {
   text = each("not JSON", "", "null", "[]", `{"pace":"brisk","has_sound":false`)
   expect settings(open_with_settings(text)) == ("Steady", true)

@@ -1,5 +1,5 @@
 import test_tabs { css, role, wait }
-import ./helpers { in_row, open_paused, swap, swap_as_hinted, tally }
+import ./helpers { in_row, open_paused, shows_drawing, swap, swap_as_hinted, tally }
 
 // These were worked out by a separate program.
 const pars = [1, 2, 4, 5, 3, 3, 2, 2, 3, 4, 5, 5]
@@ -23,11 +23,6 @@ test "a visit starts at the first round with no stars, or at the very first if a
   expect first_to_play(so_far).title == "lemon into melon"
 }
 
-fn top_color(parts: Drawing) -> Text {
-  color = parts[parts.size - 1].color
-  "rgb({color / 65536} {color / 256 % 256} {color % 256})"
-}
-
 test "each round leads to the next, and following the hints wins it in par" with test_tabs {
   set_time_limit(120s)
   tab = open_paused()
@@ -45,7 +40,7 @@ test "each round leads to the next, and following the hints wins it in par" with
     wait(3s)
     expect in_row(tab) == target and tally(tab) == "{par} {par} {target.size}/{target.size}"
     expect tab.is_visible(role(:img, "Picture: {target.lower_ascii()}"))
-    expect tab.attribute(css(".picture path:last-child"), "fill") == top_color(built_in[i].after)
+    expect shows_drawing(tab, built_in[i].after)
   }
 
   tab.click("See all the rounds")

@@ -1,7 +1,8 @@
 import test_tabs { css, open_blank_tab, wait }
+import ./art/any_words { chick, egg }
 import ./helpers {
   by_wheel, challenge_scores_key, choose_round, in_row, meeting, on_wheels, open_paused, press_all,
-  prize, round_key, scores_key, shows_paused, swap, tally,
+  prize, round_key, scores_key, shows_drawing, shows_paused, swap, tally,
 }
 
 with test_tabs
@@ -210,4 +211,22 @@ test "a win on some wheels doesn't clear the same words, begun on others in anot
   swap(first, "LM")
   second.visit("/")
   expect in_row(first) == "MELON" and by_wheel(second) == letters
+}
+
+test "homemade words turn an egg into a chick, and are saved by their title, wheels and mode" {
+  tab = open_paused("/?turn=cat&into=act")
+  expect shows_drawing(tab, egg)
+  tab.press("space")
+  wait(2s)
+  expect shows_drawing(tab, chick)
+
+  tab.visit("/?turn=cat&into=act&left=2&mode=laps")
+  tab.press("p")
+  for (keys, word) in [("space", "CTA"), ("right space", "ATC"), ("right space", "ACT")] {
+    press_all(tab, keys)
+    expect in_row(tab) == word
+  }
+
+  expect tab.stored(:local, scores_key) == `{"best":{"cat into act":3}}`
+  expect tab.stored(:local, challenge_scores_key) == `{"best":{"cat into act, split 2":3}}`
 }

@@ -94,6 +94,14 @@ test "damaged scores spare the others, and so does the next win" {
   expect in_row(tab) == "OCEAN" and saved_stars(tab, rounds: 4) == [3, 3, 2, 0]
 }
 
+test "a round that's saved several times has the best of its valid scores" {
+  tab = open_with_scores(
+    `{"best":{"lemon into melon":1,"lemon into melon":3,"lemon into melon":2,"bread into beard":9,"bread into beard":1}}`
+  )
+  tab.click("Rounds")
+  expect in_row(tab) == "EARTH" and tab.is_visible("You have 4 of 36 stars.")
+}
+
 // What a browser might hold for one round, and the stars that it's worth.
 table Held   | text: Str               | stars: Int {
   zero       | "0"                     | 0
