@@ -1,5 +1,5 @@
 import random
-import ./helpers { splits }
+import ./helpers { all_wheels }
 
 fn best(start: Str, target: Str, from: Size, end: Size) -> Route? {
   best_finish(Wheels { left: 2, right: 3 }, start.bytes, target.bytes, from, end)
@@ -23,15 +23,14 @@ test "the best finish is as good as any choice of meetings, and there's none onl
   seed: u32,
 ) {
   var rng = random.new(seed)
-  (left, right) = splits[rng.below(splits.size)]
-  sizes = Wheels { left, right }
-  start = List.filled_by(sizes.size(), _ => u8(65 + rng.below(5)))
+  wheels = all_wheels[rng.below(all_wheels.size)]
+  start = List.filled_by(wheels.size(), _ => u8(65 + rng.below(5)))
   (from, steps) = (rng.below(20), rng.below(11))
 
   // Some targets take a few steps more than there are.
   var target = copy start
   for step in from..from + steps + 2 {
-    if rng.below(2) == 0 { target = sizes.swapped(target, step) }
+    if rng.below(2) == 0 { target = wheels.swapped(target, step) }
   }
 
   var working = List<Route>()
@@ -39,11 +38,11 @@ test "the best finish is as good as any choice of meetings, and there's none onl
     route =
       List.filled_by(steps, i => Size(from + i)).filter(it => (choice >> (it - from)) & 1 == 1)
     var letters = copy start
-    for step in route { letters = sizes.swapped(letters, step) }
+    for step in route { letters = wheels.swapped(letters, step) }
     if letters == target { working.push(route) }
   }
 
-  found = best_finish(sizes, start, target, from, from + steps)
+  found = best_finish(wheels, start, target, from, from + steps)
   expect found.map(it => (it.size, it.first() else 0))
     == working.map(it => (it.size, it.first() else 0)).min()
   if found is some(route) { expect working.has(route) }

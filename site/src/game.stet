@@ -6,7 +6,7 @@ import ./hints {
 import ./puzzle { Puzzle }
 import ./scores { Scores, Stars, stars_for }
 import ./search { LongRoute, Route, first_then_the_rest, followed, is_swaps_away, shortest_route }
-import ./wheels { Letters, Pair, Wheels, home_once_a_lap }
+import ./wheels { Letters, Pair, Wheels, home_once_a_lap, laps_repeat, most_letters }
 
 part proofs/game
 
@@ -23,7 +23,7 @@ pub type Game {
   claim if @puzzle.end is some(end) {
     (@swaps.last() else 0) <= @step <= end
   } else {
-    @step < @puzzle.wheels.lap()
+    @step < @puzzle.wheels.steps_per_lap()
   }
   claim can_be_played(@puzzle, @swaps)
   // The letters are always the first word's, and only the swaps that are counted have moved them.
@@ -46,7 +46,7 @@ pub spec fn can_be_played(played: Puzzle, swaps: [Size]) -> Bool {
   are_at_meetings = if played.end is some(end) {
     is_in_order(swaps, 0, end)
   } else {
-    every step in swaps { step < played.wheels.lap() }
+    every step in swaps { step < played.wheels.steps_per_lap() }
   }
 
   are_at_meetings and every i in 0..swaps.size {
@@ -75,7 +75,7 @@ pub fn Game.replayed(puzzle: Puzzle, swaps: Route, was_hinted: Bool) -> Game? {
 
   var game = Game { puzzle, letters: puzzle.start, was_hinted }
   for step in swaps {
-    if step >= (puzzle.end else puzzle.wheels.lap()) { return none }
+    if step >= (puzzle.end else puzzle.wheels.steps_per_lap()) { return none }
     if puzzle.end is not none and step < game.step { return none }
     game.step = step
     if not game.can_swap() { return none }
@@ -113,12 +113,12 @@ pub fn Game.is_won(self) -> Bool {
       and @step % @puzzle.wheels.right == 0)
 
   // That happens only once in a lap.
-  claim result == (@is_spelled() and @step % @puzzle.wheels.lap() == 0)
+  claim result == (@is_spelled() and @step % @puzzle.wheels.steps_per_lap() == 0)
 
   // Nobody can beat par, or win a challenge before its last lap.
   claim if result { @swaps.size >= @puzzle.par() }
   claim if result and @puzzle.end is some(end) {
-    @swaps.last() is some(last) and end - @puzzle.wheels.lap() <= last < end
+    @swaps.last() is some(last) and end - @puzzle.wheels.steps_per_lap() <= last < end
   }
 
   proof home_once_a_lap(@puzzle.wheels, @step)
@@ -129,8 +129,8 @@ pub fn Game.is_won(self) -> Bool {
 pub fn Game.steps_left(self) -> Size? { (try @puzzle.end) - @step }
 
 // The meeting at the marks belongs to the lap that begins there, unless the last has ended.
-pub fn Game.lap(self) -> Size {
-  @step / @puzzle.wheels.lap() + (if @steps_left() == 0 { 0 } else { 1 })
+pub fn Game.lap_number(self) -> Size {
+  @step / @puzzle.wheels.steps_per_lap() + (if @steps_left() == 0 { 0 } else { 1 })
 }
 
 pub fn Game.is_out_of_laps(self) -> Bool {
@@ -207,7 +207,12 @@ pub fn Game.record_win(self, edit earned: Scores) {
 
 // Whether one step comes straight after another. In ordinary play, that goes round the lap.
 spec fn is_next(played: Puzzle, earlier: Int, later: Int) -> Bool {
-  later == if played.end is none and earlier + 1 == played.wheels.lap() { 0 } else { earlier + 1 }
+  later
+    == if played.end is none and earlier + 1 == played.wheels.steps_per_lap() {
+      0
+    } else {
+      earlier + 1
+    }
 }
 
 // Turns the wheels on by one letter. Once the game is won or out of laps, they stay at their marks.
@@ -221,7 +226,7 @@ pub fn Game.turn(edit self) {
 
   if @is_won() or @is_out_of_laps() { return }
   proof hints.true_after_a_turn(@hint, @puzzle, @swaps, @step)
-  @step = if @puzzle.end is none { (@step + 1) % @puzzle.wheels.lap() } else { @step + 1 }
+  @step = if @puzzle.end is none { (@step + 1) % @puzzle.wheels.steps_per_lap() } else { @step + 1 }
   if @puzzle.end is not none and @hint is some(:swap_at(at)) and at < @step { @hint = none }
 }
 
@@ -238,7 +243,7 @@ pub fn Game.turn_back(edit self) {
 
   if not @can_turn_back() { return }
   if @puzzle.end is none {
-    @step = (@step - 1).floor_mod(@puzzle.wheels.lap())
+    @step = (@step - 1).floor_mod(@puzzle.wheels.steps_per_lap())
   } else {
     @step -= 1
     @hint = after_going_back(@hint, @swaps.size, @step)
@@ -246,8 +251,8 @@ pub fn Game.turn_back(edit self) {
 }
 
 spec fn Game.steps_from_home(self) -> Int {
-  into_lap = @step % @puzzle.wheels.lap()
-  if into_lap == 0 { 0 } else { @puzzle.wheels.lap() - into_lap }
+  into_lap = @step % @puzzle.wheels.steps_per_lap()
+  if into_lap == 0 { 0 } else { @puzzle.wheels.steps_per_lap() - into_lap }
 }
 
 // Turns a spelled word through the rest of its lap, and returns how many steps that took.
@@ -314,19 +319,19 @@ pub fn Game.undo(edit self) {
   @hint = after_going_back(@hint, @swaps.size, @step)
 }
 
-spec fn brings_nearer(split: Wheels, letters: Letters, target: Letters, step: Size) -> Bool {
-  letters.size == split.size() and any count: Size {
-    is_swaps_away(split, letters, target, count)
-      and is_swaps_away(split, split.swapped(letters, step), target, count - 1)
+spec fn brings_nearer(wheels: Wheels, letters: Letters, target: Letters, step: Size) -> Bool {
+  letters.size == wheels.size() and any count: Size {
+    is_swaps_away(wheels, letters, target, count)
+      and is_swaps_away(wheels, wheels.swapped(letters, step), target, count - 1)
   }
 }
 
 // The pair meets within a lap, and whenever it does, a press leaves the word one swap nearer.
 spec fn is_best_swap(played: Puzzle, letters: Letters, pair: Pair) -> Bool {
-  split = played.wheels
-  meets = any step in 0..split.lap() { split.pair_at(step) == pair }
+  wheels = played.wheels
+  meets = any step in 0..wheels.steps_per_lap() { wheels.pair_at(step) == pair }
   meets and every step: Size {
-    if split.pair_at(step) == pair { brings_nearer(split, letters, played.target, step) }
+    if wheels.pair_at(step) == pair { brings_nearer(wheels, letters, played.target, step) }
   }
 }
 
@@ -410,18 +415,18 @@ fn Game.challenge_hint(self) -> Hint {
 
 // The step of the first swap on a shortest way from here to the target, in ordinary play.
 fn Game.best_swap(self) -> Size? {
-  spec split = @puzzle.wheels
+  spec wheels = @puzzle.wheels
   claim terminates
   claim never panics
 
   // No muddle is a dead end.
   claim (result is none) == @is_spelled()
-  claim if result is some(step) { is_best_swap(@puzzle, @letters, split.pair_at(step)) }
+  claim if result is some(step) { is_best_swap(@puzzle, @letters, wheels.pair_at(step)) }
 
-  prove followed(split, @letters, []) == @letters
-  proof there_is_a_way_on(split, @puzzle.start, @swaps, @puzzle.solution)
+  prove followed(wheels, @letters, []) == @letters
+  proof there_is_a_way_on(wheels, @puzzle.start, @swaps, @puzzle.solution)
   route = try shortest_route(@puzzle.wheels, @letters, @puzzle.target)
-  proof first_swap_brings_nearer(split, @letters, @puzzle.target, route)
+  proof first_swap_brings_nearer(wheels, @letters, @puzzle.target, route)
   route.first()
 }
 

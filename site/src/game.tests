@@ -96,10 +96,13 @@ fn challenge(start: Str, target: Str, swaps: Route = []) -> Game {
 test "a challenge stops at both ends of its allowance" {
   var game = challenge("lemon", "melon")
   game.turn_back()
-  expect game.step == 0 and game.lap() == 1 and game.steps_left() == 6
+  expect game.step == 0 and game.lap_number() == 1 and game.steps_left() == 6
   game.turn_by(7)
   game.swap()
-  expect game.is_out_of_laps() and game.lap() == 1 and game.step == 6 and game.swaps.is_empty()
+  expect game.is_out_of_laps()
+    and game.lap_number() == 1
+    and game.step == 6
+    and game.swaps.is_empty()
   game.turn_back()
   expect not game.is_out_of_laps() and game.steps_left() == 1
 }
@@ -111,16 +114,19 @@ test "a challenge's meeting allows one swap, which only undo can go back past" {
   expect game.swaps == [4] and game.step == 4
   game.turn_by(3)
   game.undo()
-  expect game.letters == "BREAD".bytes and game.lap() == 1 and game.step == 4 and game.can_swap()
+  expect game.letters == "BREAD".bytes
+    and game.lap_number() == 1
+    and game.step == 4
+    and game.can_swap()
 }
 
 test "a spelled challenge spins home by the rest of its lap, and isn't out of laps" {
   var earth = challenge("earth", "heart", swaps: [0, 1, 4, 5])
-  expect earth.spin_home() == 1 and earth.lap() == 1 and not earth.is_out_of_laps()
+  expect earth.spin_home() == 1 and earth.lap_number() == 1 and not earth.is_out_of_laps()
 
   // This one's last swap is at the marks.
   bread = challenge("bread", "beard", swaps: [4, 6])
-  expect bread.is_won() and bread.lap() == 2 and bread.stars() == 3
+  expect bread.is_won() and bread.lap_number() == 2 and bread.stars() == 3
 }
 
 test "a challenge isn't replayed from swaps that repeat, go back or pass its allowance" {

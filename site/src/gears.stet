@@ -69,11 +69,11 @@ fn tile_that_fits(radius: F64, letters: Int) -> F64 {
 
 // Where a place in the word is, after a number of steps that needn't be whole.
 pub fn Gears.socket(self, place: Int, steps: F64) -> Point {
-  split = @left.letters
-  (gear, turns) = if place < split {
-    (@left, F64(place + 1) / F64(split))
+  left_size = @left.letters
+  (gear, turns) = if place < left_size {
+    (@left, F64(place + 1) / F64(left_size))
   } else {
-    (@right, 0.5 + F64(place - split) / F64(@right.letters))
+    (@right, 0.5 + F64(place - left_size) / F64(@right.letters))
   }
 
   gear.center.around(max(0.0, gear.radius - @tile_radius - tile_to_rim), turns + gear.turns(steps))

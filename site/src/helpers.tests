@@ -1,7 +1,7 @@
 import test_tabs { BrowserTab, css, open_tab }
 import ./drawing { Drawing }
 import ./geometry { Point }
-import ./wheels { WheelSize }
+import ./wheels { WheelSize, Wheels }
 
 // These aren't taken from saved.stet, so that a change there can't lose what's saved unnoticed.
 pub const round_key = "lemon-into-melon.round"
@@ -9,15 +9,20 @@ pub const scores_key = "lemon-into-melon.scores"
 pub const challenge_scores_key = "lemon-into-melon.challenge-scores"
 pub const preferences_key = "lemon-into-melon.preferences"
 
-// Every way that a puzzle is split, unless its wheels are chosen.
-pub const usual_splits: List<(WheelSize, WheelSize)> = [
-  (1, 2), (1, 3), (2, 3), (2, 4), (4, 2), (1, 5), (3, 4), (3, 5),
-]
+// The wheels that some puzzle has when none are chosen.
+pub const usual_wheels = wheels_of([(1, 2), (1, 3), (2, 3), (2, 4), (4, 2), (1, 5), (3, 4), (3, 5)])
 
-pub const splits: List<(WheelSize, WheelSize)> = usual_splits + [
+// The others, which only a player would choose.
+pub const unusual_wheels = wheels_of([
   (2, 1), (3, 1), (1, 4), (3, 2), (4, 1), (5, 1), (1, 6), (2, 5), (4, 3), (5, 2), (6, 1),
   (1, 7), (2, 6), (5, 3), (6, 2), (7, 1),
-]
+])
+
+pub const all_wheels = usual_wheels + unusual_wheels
+
+fn wheels_of(pairs: [(WheelSize, WheelSize)]) -> List<Wheels> {
+  pairs.map(((left, right)) => Wheels { left, right })
+}
 
 pub fn on_wheels(tab: BrowserTab) -> Text { tab.texts(css(".machine .tile > text")).join("") }
 

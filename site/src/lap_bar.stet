@@ -16,7 +16,7 @@ pub view LapBar() {
     </button>
     if play.game.puzzle.allowance() is some(laps) and play.game.steps_left() is some(steps) {
       <p class.out={play.game.is_out_of_laps()}>
-        <b>"Lap {play.game.lap()} of {laps}"</b>
+        <b>"Lap {play.game.lap_number()} of {laps}"</b>
         " "
         <span>"{steps.with_noun("step", "steps")} left"</span>
       </p>

@@ -16,7 +16,7 @@ pub view Maker() {
       return
     }
 
-    play.begin_own_words(made.in_mode(play.mode))
+    play.begin_shareable(made.in_mode(play.mode))
     panels.close()
   }
 

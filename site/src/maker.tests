@@ -85,7 +85,7 @@ test "no-break spaces are ignored at either end of either word in a link" {
 
 test "the chosen wheels set the par, and go in the address unless they're the usual ones" {
   tab = open_paused()
-  for (start, target, left, split, par, ending) in [
+  for (start, target, left, letters, par, ending) in [
     ("alert", "alter", "3", "ALE RT", 2, "&left=3"),
     ("alert", "alter", "", "AL ERT", 4, ""),
     ("stop", "pots", " 3 ", "STO P", 4, "&left=3"),
@@ -98,7 +98,7 @@ test "the chosen wheels set the par, and go in the address unless they're the us
     expect tab.address() == "/?turn={start}&into={target}{ending}"
     friend = open_tab(tab.address(), browser: "friend")
     for it in [tab, friend] {
-      expect by_wheel(it) == split and tally(it).starts_with("0 {par} ")
+      expect by_wheel(it) == letters and tally(it).starts_with("0 {par} ")
     }
 
     friend.close()

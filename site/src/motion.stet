@@ -45,9 +45,9 @@ pub fn Motion.glide(edit self, steps_jumped: Int) {
   @delay = 0.6
 }
 
-pub fn Motion.settle(edit self, seconds: F64, lap: Int) {
+pub fn Motion.settle(edit self, seconds: F64, steps_per_lap: Int) {
   // A whole lap looks like none, so moves that come quickly needn't queue up laps of spinning.
-  @slack %= F64(lap)
+  @slack %= F64(steps_per_lap)
   speed = (@slack.abs() * 9.0).clamp(0.4, fastest_spin)
   @slack -= @slack.clamp(-speed * seconds, speed * seconds)
 

@@ -48,7 +48,7 @@ pub fn undo() {
   step_before = @game.step
   @game.undo()
   saved.keep(@game)
-  @motion.glide(-(step_before - @game.step).floor_mod(@game.puzzle.wheels.lap()))
+  @motion.glide(-(step_before - @game.step).floor_mod(@game.puzzle.wheels.steps_per_lap()))
   @motion.flight = Flight { pair: @game.meeting() }
 }
 
@@ -91,9 +91,10 @@ pub fn begin_round(round: Round) {
   begin(round.puzzle().in_mode(@mode))
 }
 
-pub fn begin_own_words(words: Puzzle) {
-  show_in_address(words)
-  begin(words)
+// What was typed or linked goes in the address, even if it's also a built-in round.
+pub fn begin_shareable(chosen: Puzzle) {
+  show_in_address(chosen)
+  begin(chosen)
 }
 
 fn begin(chosen: Puzzle) {
@@ -130,7 +131,7 @@ task open_linked_or_kept_round {
     if not @game.swaps.is_empty() { @is_paused = true }
     if linked is not none or @position is none { show_in_address(@game.puzzle) }
   } else if linked is some(found) {
-    begin_own_words(found)
+    begin_shareable(found)
   }
 }
 
@@ -160,7 +161,7 @@ task animate {
 }
 
 fn advance(seconds: F64) {
-  @motion.settle(seconds, @game.puzzle.wheels.lap())
+  @motion.settle(seconds, @game.puzzle.wheels.steps_per_lap())
   if @is_driven and @motion.drive(seconds, saved.preferences.pace.seconds_a_step) {
     @game.turn()
 

@@ -24,17 +24,17 @@ data Model {
   shows_hint: Bool = false,
 }
 
-fn Model.new(start: Str, target: Str, split: Int, steps_allowed: Int) -> Model {
-  first = Position { word: start.bytes, left: split - 1, right: split }
+fn Model.new(start: Str, target: Str, left_size: Int, steps_allowed: Int) -> Model {
+  first = Position { word: start.bytes, left: left_size - 1, right: left_size }
   Model { first, target: target.bytes, now: first, steps_allowed }
 }
 
 fn Model.is_done(self) -> Bool { @now.word == @target }
 
 fn Model.turn(edit self, by_places: Int) {
-  split = @first.right
-  @now.left = (@now.left - by_places).floor_mod(split)
-  @now.right = split + (@now.right - split + by_places).floor_mod(@target.size - split)
+  left_size = @first.right
+  @now.left = (@now.left - by_places).floor_mod(left_size)
+  @now.right = left_size + (@now.right - left_size + by_places).floor_mod(@target.size - left_size)
   if @is_challenge() { @now.step += by_places }
 }
 
@@ -138,30 +138,31 @@ fn Model.stars(self, par: Int) -> Int {
   if @before_swaps.size <= par + 2 { 2 } else { 1 }
 }
 
-// The short words are there so that drawn keys often win. A number in a name is a chosen split.
-table Words    | start: Str | target: Str | split: Int | par: Int | laps: Int | lap: Int {
-  cat          | "CAT"      | "ACT"       | 1          | 1        | 0         | 2
-  tea          | "TEA"      | "ATE"       | 1          | 2        | 0         | 2
-  lemon        | "LEMON"    | "MELON"     | 2          | 1        | 0         | 6
-  sacred       | "SACRED"   | "SCARED"    | 2          | 1        | 0         | 4
-  lemons       | "LEMONS"   | "MELONS"    | 4          | 3        | 0         | 4
-  cat_laps     | "CAT"      | "ACT"       | 1          | 1        | 1         | 2
-  arm_laps     | "ARM"      | "AMR"       | 1          | 3        | 2         | 2
-  lemon_laps   | "LEMON"    | "MELON"     | 2          | 1        | 1         | 6
-  lemons_laps  | "LEMONS"   | "MELONS"    | 4          | 3        | 2         | 4
-  cat_2        | "CAT"      | "ACT"       | 2          | 3        | 0         | 2
-  lemon_1      | "LEMON"    | "MELON"     | 1          | 1        | 0         | 4
-  cat_2_laps   | "CAT"      | "ACT"       | 2          | 3        | 2         | 2
-  lemon_1_laps | "LEMON"    | "MELON"     | 1          | 1        | 1         | 4
+// The short words are there so that drawn keys often win. A number in a name is a chosen
+// size for the left wheel.
+table Words    | start: Str | target: Str | left: Int | par: Int | laps: Int | lap_steps: Int {
+  cat          | "CAT"      | "ACT"       | 1         | 1        | 0         | 2
+  tea          | "TEA"      | "ATE"       | 1         | 2        | 0         | 2
+  lemon        | "LEMON"    | "MELON"     | 2         | 1        | 0         | 6
+  sacred       | "SACRED"   | "SCARED"    | 2         | 1        | 0         | 4
+  lemons       | "LEMONS"   | "MELONS"    | 4         | 3        | 0         | 4
+  cat_laps     | "CAT"      | "ACT"       | 1         | 1        | 1         | 2
+  arm_laps     | "ARM"      | "AMR"       | 1         | 3        | 2         | 2
+  lemon_laps   | "LEMON"    | "MELON"     | 2         | 1        | 1         | 6
+  lemons_laps  | "LEMONS"   | "MELONS"    | 4         | 3        | 2         | 4
+  cat_2        | "CAT"      | "ACT"       | 2         | 3        | 0         | 2
+  lemon_1      | "LEMON"    | "MELON"     | 1         | 1        | 0         | 4
+  cat_2_laps   | "CAT"      | "ACT"       | 2         | 3        | 2         | 2
+  lemon_1_laps | "LEMON"    | "MELON"     | 1         | 1        | 1         | 4
 }
 
 fn Words.link(self) -> Text {
   are_chosen = self is :cat_2 | :lemon_1 | :cat_2_laps | :lemon_1_laps
-  left = if are_chosen { "&left={@split}" } else { "" }
+  left = if are_chosen { "&left={@left}" } else { "" }
   "/?turn={@start}&into={@target}{left}" + (if @laps > 0 { "&mode=laps" } else { "" })
 }
 
-fn Words.begun(self) -> Model { Model(@start, @target, @split, @laps * @lap) }
+fn Words.begun(self) -> Model { Model(@start, @target, @left, @laps * @lap_steps) }
 
 fn Model.leads_on(self, key: Key) -> Bool {
   @is_done() and key == :space and @target == "MELON".bytes and @first.right == 2
@@ -199,7 +200,7 @@ fn expect_shows(tab: BrowserTab, model: Model, words: Words) {
   if not model.is_challenge() {
     expect laps(tab) == ""
   } else if not model.is_done() {
-    (lap, steps) = (min(step / words.lap + 1, words.laps), model.steps_allowed - step)
+    (lap, steps) = (min(step / words.lap_steps + 1, words.laps), model.steps_allowed - step)
     expect laps(tab) == "Lap {lap} of {words.laps}, {steps.with_noun("step", "steps")} left"
     expect status(tab).starts_with("Out of laps") == model.is_out()
     expect status(tab).contains(model.advice()) == model.shows_hint

@@ -4,7 +4,9 @@ import json { Json }
 import unicode
 import ./finishes { best_finish, is_in_order }
 import ./search { Route, followed, most_arrangements, shortest_route }
-import ./wheels { Letters, Wheels, most_letters }
+import ./wheels {
+  Letters, Pair, Wheels, home_once_a_lap, laps_repeat, most_letters, whole_laps_change_nothing,
+}
 
 part proofs/puzzle
 
@@ -37,7 +39,8 @@ pub type Puzzle {
   claim @end is not none or @solution.size <= most_arrangements
   // A challenge allows whole laps, and no play could do with fewer.
   claim if @end is some(end) {
-    @wheels.are_home(end) and takes_more_than(end - @wheels.lap(), @wheels, @start, @target)
+    @wheels.are_home(end)
+      and takes_more_than(end - @wheels.steps_per_lap(), @wheels, @start, @target)
   }
   // The usual wheels split the word as evenly as a solution allows, with the smaller on the left if
   // it can be. So they depend on nothing but the words.
@@ -50,21 +53,21 @@ pub spec fn is_allowed(route: [Size], end: Size?) -> Bool {
   if end is some(step) { is_in_order(route, 0, step) } else { true }
 }
 
-spec fn takes_more_than(steps: Int, split: Wheels, start: Letters, target: Letters) -> Bool {
-  split.size() == start.size and every route: Route {
-    if is_in_order(route, 0, steps) { followed(split, start, route) != target }
+spec fn takes_more_than(steps: Int, wheels: Wheels, start: Letters, target: Letters) -> Bool {
+  wheels.size() == start.size and every route: Route {
+    if is_in_order(route, 0, steps) { followed(wheels, start, route) != target }
   }
 }
 
-spec fn smaller_of(split: Wheels) -> Int { min(split.left, split.right) }
+spec fn smaller_of(wheels: Wheels) -> Int { min(wheels.left, wheels.right) }
 
-spec fn is_preferred(split: Wheels, other: Wheels) -> Bool {
-  smaller_of(split) > smaller_of(other)
-    or (smaller_of(split) == smaller_of(other) and split.left < other.left)
+spec fn is_preferred(wheels: Wheels, other: Wheels) -> Bool {
+  smaller_of(wheels) > smaller_of(other)
+    or (smaller_of(wheels) == smaller_of(other) and wheels.left < other.left)
 }
 
-spec fn has_no_solution(split: Wheels, start: Letters, target: Letters) -> Bool {
-  split.size() != start.size or every route: Route { followed(split, start, route) != target }
+spec fn has_no_solution(wheels: Wheels, start: Letters, target: Letters) -> Bool {
+  wheels.size() != start.size or every route: Route { followed(wheels, start, route) != target }
 }
 
 pub fn Puzzle.par(self) -> Size {
@@ -88,14 +91,14 @@ pub fn Puzzle.chosen_left(self) -> Int? {
 // The laps that a challenge allows.
 pub fn Puzzle.allowance(self) -> Size? {
   claim if @end is some(end) {
-    result is some(laps) and laps * @wheels.lap() == end
+    result is some(laps) and laps * @wheels.steps_per_lap() == end
   } else {
     result is none
   }
 
   end = try @end
-  proof wheels.home_once_a_lap(@wheels, end)
-  end / @wheels.lap()
+  proof home_once_a_lap(@wheels, end)
+  end / @wheels.steps_per_lap()
 }
 
 // The same words on the same wheels, with that mode's par.
@@ -121,9 +124,9 @@ fn Puzzle.in_fewest_laps(self) -> Puzzle {
   claim result.usual_wheels == @usual_wheels
 
   for laps in 1..=@par() {
-    invariant takes_more_than((laps - 1) * @wheels.lap(), @wheels, @start, @target)
+    invariant takes_more_than((laps - 1) * @wheels.steps_per_lap(), @wheels, @start, @target)
 
-    end = laps * @wheels.lap()
+    end = laps * @wheels.steps_per_lap()
     if best_finish(@wheels, @start, @target, 0, end) is some(solution) {
       return Puzzle { ..self, solution, end }
     }
@@ -137,7 +140,7 @@ pub table Refusal | subject: Str | reason: Str {
   not_letters     | "words"      | "Use just the letters A to Z."
   wrong_size      | "words"      | "Each word needs from 3 to 8 letters."
   same_word       | "words"      | "Those are the same word, so there'd be nothing to swap."
-  no_solution     | "words"      | "No swaps can do that. Both words need exactly the same letters."
+  not_anagrams    | "words"      | "No swaps can do that. Both words need exactly the same letters."
   not_a_number    | "wheels"     | "Give the letters on the left wheel as a whole number, in digits."
   empty_wheel     | "wheels"     | "Each wheel needs at least one of the word's letters."
   equal_wheels    | "wheels"     | "The two wheels can't be the same size."
@@ -171,14 +174,14 @@ pub fn Puzzle.between(first_word: Str, second_word: Str) -> Puzzle fails Refusal
   claim if fails :not_letters { not are_letters }
   claim if fails :wrong_size { not sizes_fit }
   claim if fails :same_word { first == second }
-  claim if fails :no_solution { not is_permutation(first, second) }
+  claim if fails :not_anagrams { not is_permutation(first, second) }
   claim if fails why { why.subject == "words" }
 
   (start, target) = (letters_of(first_word), letters_of(second_word))
   if start == target { fail Refusal.same_word }
 
   // The search would find this out too, but only after trying every arrangement.
-  if start.sorted() != target.sorted() { fail Refusal.no_solution }
+  if start.sorted() != target.sorted() { fail Refusal.not_anagrams }
 
   for smaller in reverse 1..(start.size + 1) / 2 {
     invariant every other: Wheels {
@@ -187,9 +190,9 @@ pub fn Puzzle.between(first_word: Str, second_word: Str) -> Puzzle fails Refusal
 
     // Two and four keep different letters apart than four and two do, so both are tried.
     larger = start.size - smaller
-    splits = [Wheels { left: smaller, right: larger }, Wheels { left: larger, right: smaller }]
-    for i, wheels in splits {
-      invariant every tried in 0..i { has_no_solution(splits[tried], start, target) }
+    both_ways = [Wheels { left: smaller, right: larger }, Wheels { left: larger, right: smaller }]
+    for i, wheels in both_ways {
+      invariant every tried in 0..i { has_no_solution(both_ways[tried], start, target) }
 
       if shortest_route(wheels, start, target) is some(solution) {
         return Puzzle { wheels, usual_wheels: wheels, start, target, solution }
@@ -202,8 +205,8 @@ pub fn Puzzle.between(first_word: Str, second_word: Str) -> Puzzle fails Refusal
 }
 
 spec fn can_split(start: Letters, target: Letters, left: Int) -> Bool {
-  any split: Wheels {
-    split.left == left and not has_no_solution(split, start, target)
+  any wheels: Wheels {
+    wheels.left == left and not has_no_solution(wheels, start, target)
   }
 }
 

@@ -1,14 +1,14 @@
 import random
-import ./helpers { usual_splits }
+import ./helpers { usual_wheels }
 
 expect Puzzle.between("lemon", "melon").par() == 1
 expect Puzzle.between(" Lemon ", "MELON").title() == "lemon into melon"
 expect Puzzle.between("\u{feff}lemon", "melon\u{202f}").title() == "lemon into melon"
 expect Puzzle.between("cat", "act").wheels == Wheels { left: 1, right: 2 }
 
-expect Puzzle.between("lemon", "mango") fails Refusal.no_solution
-expect Puzzle.between("lemon", "melons") fails Refusal.no_solution
-expect Puzzle.between("loop", "poll") fails Refusal.no_solution
+expect Puzzle.between("lemon", "mango") fails Refusal.not_anagrams
+expect Puzzle.between("lemon", "melons") fails Refusal.not_anagrams
+expect Puzzle.between("loop", "poll") fails Refusal.not_anagrams
 expect Puzzle.between("lemon", "LEMON") fails Refusal.same_word
 expect Puzzle.between("on", "no") fails Refusal.wrong_size
 expect Puzzle.between("", "") fails Refusal.wrong_size
@@ -38,7 +38,7 @@ test "any shuffle of up to eight letters is accepted, and its solution works" (s
   var letters = copy start
   for step in puzzle.solution { letters = puzzle.wheels.swapped(letters, step) }
   expect letters == target
-  expect usual_splits.has((puzzle.wheels.left, puzzle.wheels.right))
+  expect usual_wheels.has(puzzle.wheels)
 }
 
 // No two letters are alike, and a separate program found no arrangement that's farther away.
@@ -67,17 +67,17 @@ test "the longest challenges on the usual wheels find their laps and par" {
   expect laps_and_par("abcdefgh", "fbaghced") == (some(2), 11)
 }
 
-fn split_and_par(start: Str, target: Str, left: Str) -> (Int, Int, Int) {
+fn wheels_and_par(start: Str, target: Str, left: Str) -> (Int, Int, Int) {
   puzzle = Puzzle.typed(start, target, left)
   (puzzle.wheels.left, puzzle.wheels.right, puzzle.par())
 }
 
-expect split_and_par("alert", "alter", "3") == (3, 2, 2)
-expect split_and_par("alert", "alter", "") == (2, 3, 4)
-expect split_and_par("stop", "pots", each(" 3 ", "03", "\u{a0}3\t")) == (3, 1, 4)
-expect split_and_par("triangle", "integral", "7") == (7, 1, 9)
-expect split_and_par("lemons", "melons", each("", " ", "4")) == (4, 2, 3)
-expect split_and_par("lemons", "melons", "1") == (1, 5, 1)
+expect wheels_and_par("alert", "alter", "3") == (3, 2, 2)
+expect wheels_and_par("alert", "alter", "") == (2, 3, 4)
+expect wheels_and_par("stop", "pots", each(" 3 ", "03", "\u{a0}3\t")) == (3, 1, 4)
+expect wheels_and_par("triangle", "integral", "7") == (7, 1, 9)
+expect wheels_and_par("lemons", "melons", each("", " ", "4")) == (4, 2, 3)
+expect wheels_and_par("lemons", "melons", "1") == (1, 5, 1)
 
 expect Puzzle.typed(
   "stop",
@@ -94,7 +94,7 @@ expect Puzzle.typed(
 expect Puzzle.typed("stop", "pots", "2") fails Refusal.equal_wheels
 expect Puzzle.typed("lemons", "melons", "2") fails Refusal.kept_apart
 expect Puzzle.typed("triangle", "integral", each("2", "6")) fails Refusal.kept_apart
-expect Puzzle.typed("stop", "pot", each("9", "one")) fails Refusal.no_solution
+expect Puzzle.typed("stop", "pot", each("9", "one")) fails Refusal.not_anagrams
 
 test "choosing the usual number is the same as choosing none" {
   usual = Puzzle.between("lemons", "melons")

@@ -126,7 +126,7 @@ fn one_swap_on(
     invariant every other, _ in frontier { _rest.has(other) or is_explored(wheels, other, seen) }
 
     spec before = seen
-    for step in 0..wheels.lap() {
+    for step in 0..wheels.steps_per_lap() {
       invariant are_arrangements(start, seen) and seen.size == (old seen).size + next.size
       invariant every other: Letters {
         seen.has(other) == ((old seen).has(other) or next.has(other))

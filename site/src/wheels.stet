@@ -20,7 +20,7 @@ pub fn Wheels.size(self) -> Int { @left + @right }
 pub fn Wheels.are_home(self, step: Size) -> Bool { step % @left == 0 and step % @right == 0 }
 
 // The number of steps until both wheels are back at their marks together.
-pub fn Wheels.lap(self) -> Size {
+pub fn Wheels.steps_per_lap(self) -> Size {
   claim result > 0 and @are_home(result)
   claim every step in 1..result { not @are_home(step) }
 
@@ -59,25 +59,25 @@ pub fn Wheels.swapped(self, letters: Letters, step: Size) -> Letters {
 
 // Each lap brings the same pairs together, so one lap has every swap that there is.
 pub proof fn laps_repeat(wheels: Wheels, step: Size) {
-  claim wheels.pair_at(step % wheels.lap()) == wheels.pair_at(step)
+  claim wheels.pair_at(step % wheels.steps_per_lap()) == wheels.pair_at(step)
 }
 
 proof fn home_only_at_the_start(wheels: Wheels, step: Size) {
-  require step < wheels.lap()
+  require step < wheels.steps_per_lap()
   claim wheels.are_home(step) == (step == 0)
 }
 
 pub proof fn home_once_a_lap(wheels: Wheels, step: Size) {
-  claim wheels.are_home(step) == (step % wheels.lap() == 0)
+  claim wheels.are_home(step) == (step % wheels.steps_per_lap() == 0)
 
-  spec into_lap: Size = step % wheels.lap()
+  spec into_lap: Size = step % wheels.steps_per_lap()
   prove wheels.are_home(step) == wheels.are_home(into_lap)
   home_only_at_the_start(wheels, into_lap)
 }
 
 pub proof fn whole_laps_change_nothing(wheels: Wheels, step: Size, laps: Size) {
-  require step + laps * wheels.lap() <= 1 << 56
-  claim wheels.pair_at(step + laps * wheels.lap()) == wheels.pair_at(step) by {
+  require step + laps * wheels.steps_per_lap() <= 1 << 56
+  claim wheels.pair_at(step + laps * wheels.steps_per_lap()) == wheels.pair_at(step) by {
     cases wheels.left
     cases wheels.right
   }
@@ -86,7 +86,7 @@ pub proof fn whole_laps_change_nothing(wheels: Wheels, step: Size, laps: Size) {
 // The letters beside the split meet at the marks, and only there. At each step, each wheel brings
 // round the next place outward, and starts again after its last.
 pub proof fn pairs_come_in_order(wheels: Wheels, step: Size) {
-  require step < wheels.lap()
+  require step < wheels.steps_per_lap()
 
   spec first = Pair { left: wheels.left - 1, right: wheels.left }
   spec now = wheels.pair_at(step)

@@ -7,7 +7,7 @@ const spacing = 56.0
 const gap_between_wheels = 18.0
 
 pub view WordRow() {
-  live split = play.game.puzzle.wheels.left
+  live left_size = play.game.puzzle.wheels.left
   live size = play.game.letters.size
   live width = max(400.0, F64(@size) * spacing + gap_between_wheels + 12.0)
 
@@ -17,8 +17,8 @@ pub view WordRow() {
     role="img"
     aria-label="The word is {word(play.game.letters)}, and the target is {word(play.game.puzzle.target)}"
   >
-    <Tray first={0} last={@split - 1} class="lemon"/>
-    <Tray first={@split} last={@size - 1} class="melon"/>
+    <Tray first={0} last={@left_size - 1} class="lemon"/>
+    <Tray first={@left_size} last={@size - 1} class="melon"/>
     if play.game.can_swap() { <Bridge/> }
     for place, letter in play.game.puzzle.target key place {
       <text class="goal" class.met={play.game.is_right(place)} x={slot(place).x} y="64">
@@ -41,9 +41,9 @@ pub view WordRow() {
 }
 
 fn slot(place: Int) -> Point {
-  sizes = play.game.puzzle.wheels
-  side = if place < sizes.left { -0.5 } else { 0.5 }
-  from_middle = F64(place) - F64(sizes.size() - 1) / 2.0
+  wheels = play.game.puzzle.wheels
+  side = if place < wheels.left { -0.5 } else { 0.5 }
+  from_middle = F64(place) - F64(wheels.size() - 1) / 2.0
   Point { x: from_middle * spacing + side * gap_between_wheels, y: 0.0 }
 }
 

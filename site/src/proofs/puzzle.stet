@@ -4,26 +4,26 @@ part of puzzle
 proof fn one_and_the_rest_has_a_solution(start: Letters, target: Letters) {
   require fewest_letters <= start.size <= most_letters and is_permutation(start, target)
 
-  spec split = Wheels { left: 1, right: start.size - 1 }
-  claim not has_no_solution(split, start, target)
+  spec wheels = Wheels { left: 1, right: start.size - 1 }
+  claim not has_no_solution(wheels, start, target)
 
-  finishes(split, start, target, [], start.size)
+  finishes(wheels, start, target, [], start.size)
 }
 
 // If a route leaves only the first `unsettled` places wrong, two more swaps settle the last of
 // them.
-proof fn finishes(split: Wheels, start: Letters, target: Letters, route: Route, unsettled: Int) {
-  require split.left == 1 and split.size() == start.size == target.size
+proof fn finishes(wheels: Wheels, start: Letters, target: Letters, route: Route, unsettled: Int) {
+  require wheels.left == 1 and wheels.size() == start.size == target.size
   require is_permutation(start, target)
   require 1 <= unsettled <= start.size and route.size <= 2 * (start.size - unsettled)
   require every settled in unsettled..start.size {
-    followed(split, start, route)[settled] == target[settled]
+    followed(wheels, start, route)[settled] == target[settled]
   }
 
   decreases unsettled
-  claim not has_no_solution(split, start, target)
+  claim not has_no_solution(wheels, start, target)
 
-  spec letters = followed(split, start, route)
+  spec letters = followed(wheels, start, route)
   spec place = unsettled - 1
   is_among_the_unsettled(letters, target, unsettled)
   if place == 0 {
@@ -32,23 +32,23 @@ proof fn finishes(split: Wheels, start: Letters, target: Letters, route: Route, 
   } else if letters[..unsettled].find(target[place]) is some(from) {
     if from == 0 {
       // The lone wheel already holds the letter that belongs there.
-      lone_letter_trades(split, start, route, place)
-      finishes(split, start, target, route + [place - 1], place)
+      lone_letter_trades(wheels, start, route, place)
+      finishes(wheels, start, target, route + [place - 1], place)
     } else {
       spec fetched: Route = route + [from - 1]
-      lone_letter_trades(split, start, route, from)
-      lone_letter_trades(split, start, fetched, place)
-      finishes(split, start, target, fetched + [place - 1], place)
+      lone_letter_trades(wheels, start, route, from)
+      lone_letter_trades(wheels, start, fetched, place)
+      finishes(wheels, start, target, fetched + [place - 1], place)
     }
   }
 }
 
-proof fn lone_letter_trades(split: Wheels, start: Letters, route: [Size], place: Int) {
-  require split.left == 1 and split.size() == start.size and 1 <= place < start.size
-  claim followed(split, start, route + [place - 1])
-    == followed(split, start, route).swapped(0, place)
+proof fn lone_letter_trades(wheels: Wheels, start: Letters, route: [Size], place: Int) {
+  require wheels.left == 1 and wheels.size() == start.size and 1 <= place < start.size
+  claim followed(wheels, start, route + [place - 1])
+    == followed(wheels, start, route).swapped(0, place)
 
-  prove split.pair_at(place - 1) == wheels.Pair { left: 0, right: place }
+  prove wheels.pair_at(place - 1) == Pair { left: 0, right: place }
 }
 
 proof fn is_among_the_unsettled(letters: [u8], target: [u8], unsettled: Int) {
@@ -58,23 +58,24 @@ proof fn is_among_the_unsettled(letters: [u8], target: [u8], unsettled: Int) {
 }
 
 // The same swaps, each in a lap of its own.
-spec fn one_a_lap(split: Wheels, route: [Size]) -> Route {
+spec fn one_a_lap(wheels: Wheels, route: [Size]) -> Route {
   require route.size <= most_arrangements
   claim result.size == route.size
 
   last = route.last() else return []
-  one_a_lap(split, route[..route.size - 1]) + [last % split.lap() + (route.size - 1) * split.lap()]
+  one_a_lap(wheels, route[..route.size - 1])
+    + [last % wheels.steps_per_lap() + (route.size - 1) * wheels.steps_per_lap()]
 }
 
-proof fn a_lap_each_is_enough(split: Wheels, start: Letters, route: [Size]) {
-  require start.size == split.size() and route.size <= most_arrangements
-  claim is_in_order(one_a_lap(split, route), 0, route.size * split.lap())
-  claim followed(split, start, one_a_lap(split, route)) == followed(split, start, route)
+proof fn a_lap_each_is_enough(wheels: Wheels, start: Letters, route: [Size]) {
+  require start.size == wheels.size() and route.size <= most_arrangements
+  claim is_in_order(one_a_lap(wheels, route), 0, route.size * wheels.steps_per_lap())
+  claim followed(wheels, start, one_a_lap(wheels, route)) == followed(wheels, start, route)
 
   if route.last() is some(last) {
-    a_lap_each_is_enough(split, start, route[..route.size - 1])
-    wheels.laps_repeat(split, last)
-    wheels.whole_laps_change_nothing(split, last % split.lap(), route.size - 1)
+    a_lap_each_is_enough(wheels, start, route[..route.size - 1])
+    laps_repeat(wheels, last)
+    whole_laps_change_nothing(wheels, last % wheels.steps_per_lap(), route.size - 1)
   }
 }
 
@@ -84,8 +85,8 @@ proof fn has_no_more_laps(one: Puzzle, other: Puzzle) {
   claim if one.end is some(end) and other.end is some(other_end) { end <= other_end }
 
   if one.end is some(end) and other.end is some(other_end) and end > other_end {
-    wheels.home_once_a_lap(one.wheels, end)
-    wheels.home_once_a_lap(one.wheels, other_end)
+    home_once_a_lap(one.wheels, end)
+    home_once_a_lap(one.wheels, other_end)
   }
 }
 

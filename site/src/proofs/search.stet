@@ -10,7 +10,7 @@ spec fn routes_are_right(wheels: Wheels, start: Letters, frontier: Frontier, dep
 // Whether everything that's one swap from these letters has been seen.
 spec fn is_explored(wheels: Wheels, letters: Letters, seen: Set<Letters>) -> Bool {
   letters.size == wheels.size()
-    and every step in 0..wheels.lap() { seen.has(wheels.swapped(letters, step)) }
+    and every step in 0..wheels.steps_per_lap() { seen.has(wheels.swapped(letters, step)) }
 }
 
 // Whether everything that's within `depth` swaps of the start has been seen.
@@ -84,11 +84,12 @@ proof fn routes_stay_right(
   claim routes_are_right(wheels, start, next, depth + 1)
 }
 
-pub proof fn first_then_the_rest(split: Wheels, start: Letters, first: Size, rest: [Size]) {
-  require start.size == split.size()
-  claim followed(split, start, [first] + rest) == followed(split, split.swapped(start, first), rest)
+pub proof fn first_then_the_rest(wheels: Wheels, start: Letters, first: Size, rest: [Size]) {
+  require start.size == wheels.size()
+  claim followed(wheels, start, [first] + rest)
+    == followed(wheels, wheels.swapped(start, first), rest)
 
   if rest.size > 0 {
-    first_then_the_rest(split, start, first, rest[..rest.size - 1])
+    first_then_the_rest(wheels, start, first, rest[..rest.size - 1])
   }
 }
