@@ -20,8 +20,8 @@ pub type Game {
   pub readonly hint: Hint? = none,
   pub readonly was_hinted: Bool = false,
 }
-  claim if @puzzle.end is some(end) {
-    (@swaps.last() else 0) <= @step <= end
+  claim if @puzzle.mode == :laps {
+    (@swaps.last() else 0) <= @step <= @puzzle.end
   } else {
     @step < @puzzle.wheels.steps_per_lap()
   }
@@ -33,7 +33,7 @@ pub type Game {
   // A hint is never shown for free, or left showing once it's no longer true.
   claim if @hint is some(shown) {
     @was_hinted
-      and if @puzzle.end is none {
+      and if @puzzle.mode == :ordinary {
         shown is :swap_at(at) and is_best_swap(@puzzle, @letters, @puzzle.wheels.pair_at(at))
       } else {
         is_true_in_challenge(shown, @puzzle, @swaps, @step)
@@ -43,8 +43,8 @@ pub type Game {
 // Each swap is at a step of the lap, or in a challenge at an ever later meeting within the
 // allowance. None comes after the word is spelled.
 pub spec fn can_be_played(played: Puzzle, swaps: [Size]) -> Bool {
-  are_at_meetings = if played.end is some(end) {
-    is_in_order(swaps, 0, end)
+  are_at_meetings = if played.mode == :laps {
+    is_in_order(swaps, 0, played.end)
   } else {
     every step in swaps { step < played.wheels.steps_per_lap() }
   }
@@ -75,8 +75,8 @@ pub fn Game.replayed(puzzle: Puzzle, swaps: Route, was_hinted: Bool) -> Game? {
 
   var game = Game { puzzle, letters: puzzle.start, was_hinted }
   for step in swaps {
-    if step >= (puzzle.end else puzzle.wheels.steps_per_lap()) { return none }
-    if puzzle.end is not none and step < game.step { return none }
+    if step >= puzzle.end { return none }
+    if puzzle.mode == :laps and step < game.step { return none }
     game.step = step
     if not game.can_swap() { return none }
     game.swap()
@@ -117,8 +117,9 @@ pub fn Game.is_won(self) -> Bool {
 
   // Nobody can beat par, or win a challenge before its last lap.
   claim if result { @swaps.size >= @puzzle.par() }
-  claim if result and @puzzle.end is some(end) {
-    @swaps.last() is some(last) and end - @puzzle.wheels.steps_per_lap() <= last < end
+  claim if result and @puzzle.mode == :laps {
+    @swaps.last() is some(last)
+      and @puzzle.end - @puzzle.wheels.steps_per_lap() <= last < @puzzle.end
   }
 
   proof home_once_a_lap(@puzzle.wheels, @step)
@@ -126,7 +127,9 @@ pub fn Game.is_won(self) -> Bool {
 }
 
 // What's left of a challenge's allowance.
-pub fn Game.steps_left(self) -> Size? { (try @puzzle.end) - @step }
+pub fn Game.steps_left(self) -> Size? {
+  if @puzzle.mode == :laps { @puzzle.end - @step } else { none }
+}
 
 // The meeting at the marks belongs to the lap that begins there, unless the last has ended.
 pub fn Game.lap_number(self) -> Size {
@@ -134,17 +137,18 @@ pub fn Game.lap_number(self) -> Size {
 }
 
 pub fn Game.is_out_of_laps(self) -> Bool {
-  claim result == (@puzzle.end == @step and @letters != @puzzle.target)
+  claim result == (@puzzle.mode == :laps and @step == @puzzle.end and @letters != @puzzle.target)
 
   @steps_left() == 0 and not @is_spelled()
 }
 
 // In a challenge, each meeting allows one swap.
-pub fn Game.is_meeting_used(self) -> Bool { @puzzle.end is not none and @swaps.last() == @step }
+pub fn Game.is_meeting_used(self) -> Bool { @puzzle.mode == :laps and @swaps.last() == @step }
 
 pub fn Game.can_swap(self) -> Bool {
   claim result
-    == (not @is_spelled() and if @puzzle.end is some(end) { @step < end and not @swaps.has(@step) })
+    == (not @is_spelled()
+      and if @puzzle.mode == :laps { @step < @puzzle.end and not @swaps.has(@step) })
 
   not @is_spelled() and not @is_out_of_laps() and not @is_meeting_used()
 }
@@ -152,14 +156,14 @@ pub fn Game.can_swap(self) -> Bool {
 // A challenge stops at its last swap, or at the start if there's none.
 pub fn Game.can_turn_back(self) -> Bool {
   claim result
-    == (not @is_won() and if @puzzle.end is not none { @step > 0 and not @swaps.has(@step) })
+    == (not @is_won() and if @puzzle.mode == :laps { @step > 0 and not @swaps.has(@step) })
 
-  not @is_won() and (@puzzle.end is none or @step > (@swaps.last() else 0))
+  not @is_won() and (@puzzle.mode == :ordinary or @step > (@swaps.last() else 0))
 }
 
 // Every challenge can be won in its par, by swaps that the game allows.
 pub proof fn challenge_can_be_won(played: Puzzle) {
-  require played.end is not none
+  require played.mode == :laps
   claim Game.replayed(played, played.solution, false) is some(game)
     and game.is_spelled()
     and game.stars() == 3
@@ -208,7 +212,7 @@ pub fn Game.record_win(self, edit earned: Scores) {
 // Whether one step comes straight after another. In ordinary play, that goes round the lap.
 spec fn is_next(played: Puzzle, earlier: Int, later: Int) -> Bool {
   later
-    == if played.end is none and earlier + 1 == played.wheels.steps_per_lap() {
+    == if played.mode == :ordinary and earlier + 1 == played.wheels.steps_per_lap() {
       0
     } else {
       earlier + 1
@@ -219,21 +223,26 @@ spec fn is_next(played: Puzzle, earlier: Int, later: Int) -> Bool {
 pub fn Game.turn(edit self) {
   claim never panics
   claim identical(self, Game { ..old self, step: @step, hint: @hint })
-  claim if @puzzle.end is none { @hint == old @hint }
+  claim if @puzzle.mode == :ordinary { @hint == old @hint }
   claim if old @is_won() { identical(self, old self) and @is_won() }
   claim if old @is_out_of_laps() { identical(self, old self) }
   claim if not old @is_won() and not old @is_out_of_laps() { is_next(@puzzle, old @step, @step) }
 
   if @is_won() or @is_out_of_laps() { return }
   proof hints.true_after_a_turn(@hint, @puzzle, @swaps, @step)
-  @step = if @puzzle.end is none { (@step + 1) % @puzzle.wheels.steps_per_lap() } else { @step + 1 }
-  if @puzzle.end is not none and @hint is some(:swap_at(at)) and at < @step { @hint = none }
+  match @puzzle.mode {
+    :ordinary => @step = (@step + 1) % @puzzle.wheels.steps_per_lap()
+    :laps => {
+      @step += 1
+      if @hint is some(:swap_at(at)) and at < @step { @hint = none }
+    }
+  }
 }
 
 pub fn Game.turn_back(edit self) {
   claim never panics
   claim identical(self, Game { ..old self, step: @step, hint: @hint })
-  claim if @puzzle.end is none { @hint == old @hint }
+  claim if @puzzle.mode == :ordinary { @hint == old @hint }
   claim if old @is_won() { identical(self, old self) and @is_won() }
   claim if old @can_turn_back() {
     is_next(@puzzle, @step, old @step)
@@ -242,11 +251,12 @@ pub fn Game.turn_back(edit self) {
   }
 
   if not @can_turn_back() { return }
-  if @puzzle.end is none {
-    @step = (@step - 1).floor_mod(@puzzle.wheels.steps_per_lap())
-  } else {
-    @step -= 1
-    @hint = after_going_back(@hint, @swaps.size, @step)
+  match @puzzle.mode {
+    :ordinary => @step = (@step - 1).floor_mod(@puzzle.wheels.steps_per_lap())
+    :laps => {
+      @step -= 1
+      @hint = after_going_back(@hint, @swaps.size, @step)
+    }
   }
 }
 
@@ -341,7 +351,7 @@ pub fn Game.show_hint(edit self) {
   claim if old @is_spelled() { identical(self, old self) } else { @hint is not none }
 
   if @is_spelled() or @hint is not none { return }
-  @hint = if @puzzle.end is none {
+  @hint = if @puzzle.mode == :ordinary {
     @best_swap().map(step => Hint.swap_at(step))
   } else {
     @challenge_hint()
@@ -375,6 +385,7 @@ pub fn Game.way_back(self) -> (Int, Int)? {
 
 // The best way to spell a challenge's target in the steps that are left.
 fn Game.finish(self) -> Route? {
+  require @puzzle.mode == :laps
   claim terminates
   claim never panics
   claim if result is some(route) { is_finish(@puzzle, @swaps, @step, route) }
@@ -385,11 +396,11 @@ fn Game.finish(self) -> Route? {
   }
 
   from = if @is_meeting_used() { @step + 1 } else { @step }
-  best_finish(@puzzle.wheels, @letters, @puzzle.target, from, try @puzzle.end)
+  best_finish(@puzzle.wheels, @letters, @puzzle.target, from, @puzzle.end)
 }
 
 fn Game.challenge_hint(self) -> Hint {
-  require @puzzle.end is not none and not @is_spelled()
+  require @puzzle.mode == :laps and not @is_spelled()
   claim terminates
   claim never panics
   claim is_true_in_challenge(result, @puzzle, @swaps, @step)

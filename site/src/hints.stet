@@ -23,8 +23,8 @@ pub spec fn first_free(swaps: [Size], step: Int) -> Int {
 
 // Whether the route spells the target in the steps that are left.
 pub spec fn is_finish(played: Puzzle, swaps: [Size], step: Int, route: Route) -> Bool {
-  played.end is some(end)
-    and is_in_order(route, first_free(swaps, step), end)
+  played.mode == :laps
+    and is_in_order(route, first_free(swaps, step), played.end)
     and followed(played.wheels, followed(played.wheels, played.start, swaps), route)
       == played.target
 }

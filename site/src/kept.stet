@@ -20,7 +20,7 @@ KeptRound is Json
 fn KeptRound.is_of(self, played: Puzzle) -> Bool {
   @start == word(played.start)
     and @target == word(played.target)
-    and @mode == played.mode()
+    and @mode == played.mode
     and (@left else played.usual_wheels.left) == played.wheels.left
 }
 
@@ -38,7 +38,7 @@ pub fn KeptRound.resumed(self, played: Puzzle) -> Game? {
   claim if result is some(back) {
     @is_of(played)
       and identical(back.puzzle, played)
-      and back.puzzle.mode() == @mode
+      and back.puzzle.mode == @mode
       and back.puzzle.wheels.left == (@left else played.usual_wheels.left)
       and not back.is_spelled()
       and back.swaps == @swaps
@@ -68,7 +68,7 @@ pub fn to_keep(latest: Game, earlier: KeptRound?) -> KeptRound? {
     result == if earlier is some(round) and not round.is_of(latest.puzzle) { earlier } else { none }
   }
 
-  claim if latest.is_spelled() and earlier is some(round) and round.mode != latest.puzzle.mode() {
+  claim if latest.is_spelled() and earlier is some(round) and round.mode != latest.puzzle.mode {
     result == earlier
   }
 
@@ -85,7 +85,7 @@ pub fn to_keep(latest: Game, earlier: KeptRound?) -> KeptRound? {
       target: word(played.target),
       swaps,
       was_hinted,
-      mode: played.mode(),
+      mode: played.mode,
       left: played.chosen_left(),
     }
   }
@@ -102,6 +102,7 @@ pub proof fn kept_round_has_the_same_puzzle(latest: Game, earlier: KeptRound?) {
     and again.start == played.start
     and again.target == played.target
     and again.wheels == played.wheels
+    and again.mode == played.mode
     and again.end == played.end
     and again.par() == played.par()
 

@@ -11,7 +11,7 @@ pub fn linked_puzzle() -> Puzzle? {
 
 pub fn show_in_address(played: Puzzle) {
   (start, target) = (word(played.start), word(played.target))
-  match (played.chosen_left(), played.mode()) {
+  match (played.chosen_left(), played.mode) {
     (none, :ordinary) => router.replace("?turn={start}&into={target}")
     (none, :laps) => router.replace("?turn={start}&into={target}&mode=laps")
     (some(left), :ordinary) => router.replace("?turn={start}&into={target}&left={left}")

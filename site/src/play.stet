@@ -16,7 +16,7 @@ pub var game = Game(rounds.first_to_play(saved.scores).puzzle())
 pub var motion = at_the_marks
 pub var is_paused = Window.matches_media("(prefers-reduced-motion: reduce)")
 
-pub live mode = @game.puzzle.mode()
+pub live mode = @game.puzzle.mode
 pub live position = rounds.position_of(@game.puzzle)
 pub live following = if @position is some(i) { rounds.built_in.get(i + 1) } else { none }
 

@@ -22,25 +22,29 @@ pub type Puzzle {
   pub readonly usual_wheels: Wheels,
   pub readonly start: Letters,
   pub readonly target: Letters,
+  pub readonly mode: Mode,
+  // Every swap is at a step before this one. A challenge stops here, after its last lap. Ordinary
+  // play gets here after one lap, and counts from 0 again.
+  pub readonly end: Size,
   pub readonly solution: Route,
-  // The step at which a challenge's last lap ends. Ordinary play has none.
-  pub readonly end: Size? = none,
 }
   claim @start.size == @wheels.size() and @start != @target
   claim is_all_letters(@start) and is_all_letters(@target)
   // A pair of words with no solution is never offered.
-  claim followed(@wheels, @start, @solution) == @target and is_allowed(@solution, @end)
+  claim followed(@wheels, @start, @solution) == @target and is_allowed(@solution, @mode, @end)
   // Par is the fewest swaps that reach the target, within any allowance.
   claim every route: Route {
-    if is_allowed(route, @end) and followed(@wheels, @start, route) == @target {
+    if is_allowed(route, @mode, @end) and followed(@wheels, @start, route) == @target {
       route.size >= @solution.size
     }
   }
-  claim @end is not none or @solution.size <= most_arrangements
+  claim if @mode == :ordinary {
+    @end == @wheels.steps_per_lap() and @solution.size <= most_arrangements
+  }
   // A challenge allows whole laps, and no play could do with fewer.
-  claim if @end is some(end) {
-    @wheels.are_home(end)
-      and takes_more_than(end - @wheels.steps_per_lap(), @wheels, @start, @target)
+  claim if @mode == :laps {
+    @wheels.are_home(@end)
+      and takes_more_than(@end - @wheels.steps_per_lap(), @wheels, @start, @target)
   }
   // The usual wheels split the word as evenly as a solution allows, with the smaller on the left if
   // it can be. So they depend on nothing but the words.
@@ -49,8 +53,8 @@ pub type Puzzle {
     if is_preferred(other, @usual_wheels) { has_no_solution(other, @start, @target) }
   }
 
-pub spec fn is_allowed(route: [Size], end: Size?) -> Bool {
-  if end is some(step) { is_in_order(route, 0, step) } else { true }
+pub spec fn is_allowed(route: [Size], mode: Mode, end: Size) -> Bool {
+  mode == :ordinary or is_in_order(route, 0, end)
 }
 
 spec fn takes_more_than(steps: Int, wheels: Wheels, start: Letters, target: Letters) -> Bool {
@@ -76,10 +80,6 @@ pub fn Puzzle.par(self) -> Size {
   @solution.size
 }
 
-pub fn Puzzle.mode(self) -> Mode {
-  if @end is none { :ordinary } else { :laps }
-}
-
 // How many letters ride the left wheel, or none if the wheels are the usual ones.
 pub fn Puzzle.chosen_left(self) -> Int? {
   claim (result is none) == (@wheels.left == @usual_wheels.left)
@@ -90,36 +90,36 @@ pub fn Puzzle.chosen_left(self) -> Int? {
 
 // The laps that a challenge allows.
 pub fn Puzzle.allowance(self) -> Size? {
-  claim if @end is some(end) {
-    result is some(laps) and laps * @wheels.steps_per_lap() == end
+  claim if @mode == :laps {
+    result is some(laps) and laps * @wheels.steps_per_lap() == @end
   } else {
     result is none
   }
 
-  end = try @end
-  proof home_once_a_lap(@wheels, end)
-  end / @wheels.steps_per_lap()
+  if @mode == :ordinary { return none }
+  proof home_once_a_lap(@wheels, @end)
+  @end / @wheels.steps_per_lap()
 }
 
 // The same words on the same wheels, with that mode's par.
 pub fn Puzzle.in_mode(self, mode: Mode) -> Puzzle {
   claim terminates
   claim never panics
-  claim (result.end is none) == (mode == :ordinary) and result.mode() == mode
+  claim result.mode == mode
   claim result.wheels == @wheels and result.start == @start and result.target == @target
   claim result.usual_wheels == @usual_wheels
 
-  if mode == @mode() { return self }
+  if mode == @mode { return self }
   if mode == :laps { return @in_fewest_laps() }
   solution = shortest_route(@wheels, @start, @target) else panic("the challenge has a solution")
-  Puzzle { ..self, solution, end: none }
+  Puzzle { ..self, mode, end: @wheels.steps_per_lap(), solution }
 }
 
 fn Puzzle.in_fewest_laps(self) -> Puzzle {
-  require @end is none
+  require @mode == :ordinary
   claim terminates
   claim never panics
-  claim result.end is not none
+  claim result.mode == :laps
   claim result.wheels == @wheels and result.start == @start and result.target == @target
   claim result.usual_wheels == @usual_wheels
 
@@ -128,7 +128,7 @@ fn Puzzle.in_fewest_laps(self) -> Puzzle {
 
     end = laps * @wheels.steps_per_lap()
     if best_finish(@wheels, @start, @target, 0, end) is some(solution) {
-      return Puzzle { ..self, solution, end }
+      return Puzzle { ..self, mode: :laps, end, solution }
     }
   }
 
@@ -161,7 +161,7 @@ pub fn Puzzle.between(first_word: Str, second_word: Str) -> Puzzle fails Refusal
   claim terminates
   claim never panics
   claim if succeeds {
-    result.start == first and result.target == second and result.end is none
+    result.start == first and result.target == second and result.mode == :ordinary
   }
 
   claim if succeeds { result.wheels == result.usual_wheels }
@@ -195,7 +195,16 @@ pub fn Puzzle.between(first_word: Str, second_word: Str) -> Puzzle fails Refusal
       invariant every tried in 0..i { has_no_solution(both_ways[tried], start, target) }
 
       if shortest_route(wheels, start, target) is some(solution) {
-        return Puzzle { wheels, usual_wheels: wheels, start, target, solution }
+        end = wheels.steps_per_lap()
+        return Puzzle {
+          wheels,
+          usual_wheels: wheels,
+          start,
+          target,
+          mode: :ordinary,
+          end,
+          solution,
+        }
       }
     }
   }
@@ -221,7 +230,7 @@ pub fn Puzzle.typed(first_word: Str, second_word: Str, left: Str) -> Puzzle fail
   claim terminates
   claim never panics
   claim if succeeds {
-    result.start == first and result.target == second and result.end is none
+    result.start == first and result.target == second and result.mode == :ordinary
   }
 
   claim if succeeds {
@@ -257,7 +266,7 @@ pub fn Puzzle.typed(first_word: Str, second_word: Str, left: Str) -> Puzzle fail
 
 // The same words with this many letters on the left wheel, and the par for those wheels.
 pub fn Puzzle.split_after(self, left: Int) -> Puzzle fails Refusal {
-  require @end is none
+  require @mode == :ordinary
   claim terminates
   claim never panics
   claim succeeds == can_split(@start, @target, left)
@@ -266,7 +275,7 @@ pub fn Puzzle.split_after(self, left: Int) -> Puzzle fails Refusal {
       and result.usual_wheels == @usual_wheels
       and result.start == @start
       and result.target == @target
-      and result.end is none
+      and result.mode == :ordinary
   }
 
   if left == @wheels.left { return self }
@@ -274,7 +283,7 @@ pub fn Puzzle.split_after(self, left: Int) -> Puzzle fails Refusal {
   if 2 * left == @start.size { fail Refusal.equal_wheels }
   wheels = Wheels { left, right: @start.size - left }
   solution = shortest_route(wheels, @start, @target) else fail Refusal.kept_apart
-  Puzzle { ..self, wheels, solution }
+  Puzzle { ..self, wheels, end: wheels.steps_per_lap(), solution }
 }
 
 fn letters_of(word: Str) -> Letters {
@@ -303,7 +312,7 @@ pub proof fn chosen_wheels_have_their_own_title(chosen: Puzzle, other: Puzzle) {
 // What a link or a kept round holds is enough to settle the wheels, the allowance and the par.
 pub proof fn is_the_same_round(one: Puzzle, other: Puzzle) {
   require one.start == other.start and one.target == other.target
-  require one.chosen_left() == other.chosen_left() and one.mode() == other.mode()
+  require one.chosen_left() == other.chosen_left() and one.mode == other.mode
   claim one.wheels == other.wheels and one.end == other.end and one.par() == other.par()
 
   has_no_more_laps(one, other)
@@ -313,9 +322,9 @@ pub proof fn is_the_same_round(one: Puzzle, other: Puzzle) {
 // Reading back what a link holds gives the same words on the same wheels, with the same par.
 pub proof fn a_link_gives_the_same_round(sent: Puzzle) {
   spec left = if sent.chosen_left() is some(number) { "{number}" } else { "" }
-  spec got = Puzzle.typed(word(sent.start), word(sent.target), left).in_mode(sent.mode())
+  spec got = Puzzle.typed(word(sent.start), word(sent.target), left).in_mode(sent.mode)
   claim got.start == sent.start and got.target == sent.target and got.wheels == sent.wheels
-  claim got.end == sent.end and got.par() == sent.par()
+  claim got.mode == sent.mode and got.end == sent.end and got.par() == sent.par()
 
   words_read_back(sent)
   nothing_to_trim(left)

@@ -25,20 +25,20 @@ pub fn record(played: Game) {
   // A win in one mode never changes the other's stars, since each of these takes only its own.
   claim never uses Storage.set except [record_ordinary, record_challenge]
 
-  match played.puzzle.mode() {
+  match played.puzzle.mode {
     :ordinary => record_ordinary(played)
     :laps => record_challenge(played)
   }
 }
 
 fn record_ordinary(played: Game) {
-  proved require played.puzzle.end is none
+  proved require played.puzzle.mode == :ordinary
 
   @scores_slot.change(it => played.record_win(edit it))
 }
 
 fn record_challenge(played: Game) {
-  proved require played.puzzle.end is not none
+  proved require played.puzzle.mode == :laps
 
   @challenge_scores_slot.change(it => played.record_win(edit it))
 }

@@ -82,11 +82,12 @@ proof fn a_lap_each_is_enough(wheels: Wheels, start: Letters, route: [Size]) {
 // The other's solution would be too quick for a longer allowance.
 proof fn has_no_more_laps(one: Puzzle, other: Puzzle) {
   require one.start == other.start and one.target == other.target and one.wheels == other.wheels
-  claim if one.end is some(end) and other.end is some(other_end) { end <= other_end }
+  require one.mode == other.mode
+  claim one.end <= other.end
 
-  if one.end is some(end) and other.end is some(other_end) and end > other_end {
-    home_once_a_lap(one.wheels, end)
-    home_once_a_lap(one.wheels, other_end)
+  if one.end > other.end {
+    home_once_a_lap(one.wheels, one.end)
+    home_once_a_lap(one.wheels, other.end)
   }
 }
 
