@@ -1,12 +1,10 @@
 // One attempt at a puzzle.
-import ./finishes { best_finish, is_as_good, is_in_order }
-import ./hints {
-  Hint, after_going_back, can_finish, can_go_back, is_finish, is_stuck_until, is_true_in_challenge,
-}
+import ./finishes { is_in_order }
+import ./hints { Hint, after_going_back, find_hint, is_best_swap, is_true_in_challenge }
 import ./puzzle { Puzzle }
 import ./scores { Scores, Stars, stars_for }
-import ./search { LongRoute, Route, first_then_the_rest, followed, is_swaps_away, shortest_route }
-import ./wheels { Letters, Pair, Wheels, home_once_a_lap, laps_repeat, most_letters }
+import ./search { Route, followed }
+import ./wheels { Letters, Pair, Wheels, home_once_a_lap, most_letters }
 
 part proofs/game
 
@@ -329,34 +327,13 @@ pub fn Game.undo(edit self) {
   @hint = after_going_back(@hint, @swaps.size, @step)
 }
 
-spec fn brings_nearer(wheels: Wheels, letters: Letters, target: Letters, step: Size) -> Bool {
-  letters.size == wheels.size() and any count: Size {
-    is_swaps_away(wheels, letters, target, count)
-      and is_swaps_away(wheels, wheels.swapped(letters, step), target, count - 1)
-  }
-}
-
-// The pair meets within a lap, and whenever it does, a press leaves the word one swap nearer.
-spec fn is_best_swap(played: Puzzle, letters: Letters, pair: Pair) -> Bool {
-  wheels = played.wheels
-  meets = any step in 0..wheels.steps_per_lap() { wheels.pair_at(step) == pair }
-  meets and every step: Size {
-    if wheels.pair_at(step) == pair { brings_nearer(wheels, letters, played.target, step) }
-  }
-}
-
 pub fn Game.show_hint(edit self) {
   claim never panics
   claim identical(@puzzle, old @puzzle) and @step == old @step and @swaps == old @swaps
   claim if old @is_spelled() { identical(self, old self) } else { @hint is not none }
 
   if @is_spelled() or @hint is not none { return }
-  @hint = if @puzzle.mode == :ordinary {
-    @best_swap().map(step => Hint.swap_at(step))
-  } else {
-    @challenge_hint()
-  }
-
+  @hint = find_hint(self)
   @was_hinted = true
 }
 
@@ -381,64 +358,6 @@ pub fn Game.way_back(self) -> (Int, Int)? {
 
   :back_to(count, at) = try @hint else return none
   (@swaps.size - count, (@swaps.get(count) else @step) - at)
-}
-
-// The best way to spell a challenge's target in the steps that are left.
-fn Game.finish(self) -> Route? {
-  require @puzzle.mode == :laps
-  claim terminates
-  claim never panics
-  claim if result is some(route) { is_finish(@puzzle, @swaps, @step, route) }
-  claim every other: Route {
-    if is_finish(@puzzle, @swaps, @step, other) {
-      result is some(route) and is_as_good(route, other)
-    }
-  }
-
-  from = if @is_meeting_used() { @step + 1 } else { @step }
-  best_finish(@puzzle.wheels, @letters, @puzzle.target, from, @puzzle.end)
-}
-
-fn Game.challenge_hint(self) -> Hint {
-  require @puzzle.mode == :laps and not @is_spelled()
-  claim terminates
-  claim never panics
-  claim is_true_in_challenge(result, @puzzle, @swaps, @step)
-
-  if @finish() is some(route) { return :swap_at(route[0]) }
-
-  // This ends at the start if not before, since every challenge can be won.
-  prove is_finish(@puzzle, [], 0, @puzzle.solution)
-  var rewound = copy self
-  loop {
-    decreases rewound.step + rewound.swaps.size
-    invariant identical(rewound.puzzle, @puzzle) and not rewound.is_spelled()
-    invariant can_go_back(@swaps, @step, rewound.swaps.size, rewound.step)
-    invariant rewound.swaps == @swaps[..rewound.swaps.size]
-    invariant is_stuck_until(@puzzle, @swaps, @step, rewound.swaps.size, rewound.step - 1)
-
-    prove not can_finish(@puzzle, rewound.swaps, rewound.step)
-    prove rewound.step > 0 or not rewound.swaps.is_empty()
-    if rewound.can_turn_back() { rewound.turn_back() } else { rewound.undo() }
-    if rewound.finish() is not none { return :back_to(rewound.swaps.size, rewound.step) }
-  }
-}
-
-// The step of the first swap on a shortest way from here to the target, in ordinary play.
-fn Game.best_swap(self) -> Size? {
-  spec wheels = @puzzle.wheels
-  claim terminates
-  claim never panics
-
-  // No muddle is a dead end.
-  claim (result is none) == @is_spelled()
-  claim if result is some(step) { is_best_swap(@puzzle, @letters, wheels.pair_at(step)) }
-
-  prove followed(wheels, @letters, []) == @letters
-  proof there_is_a_way_on(wheels, @puzzle.start, @swaps, @puzzle.solution)
-  route = try shortest_route(@puzzle.wheels, @letters, @puzzle.target)
-  proof first_swap_brings_nearer(wheels, @letters, @puzzle.target, route)
-  route.first()
 }
 
 // How far the drawn object has changed. It's 0 at the start and 1 when every letter is right, and

@@ -1,3 +1,6 @@
+import ./hints { best_swap, finish_from }
+import ./search { shortest_route }
+
 fn lemon() -> Game { Game(Puzzle.between("lemon", "melon")) }
 
 fn Game.turn_by(edit self, steps: Int) {
@@ -167,7 +170,7 @@ test "the way back counts down as it's followed, and up if the wheels turn on" {
   earth.turn()
   expect earth.way_back() == some((0, 2))
   for _ in 0..2 { earth.turn_back() }
-  expect earth.hint is none and earth.finish() == some([1, 4, 5])
+  expect earth.hint is none and finish_from(earth) == some([1, 4, 5])
 }
 
 type Move = turn | turn_back | swap | undo | hint
@@ -202,7 +205,7 @@ test "from any muddle, following the hints spells the target" (moves: List<Move>
     game.swap()
   }
 
-  expect game.is_spelled() and game.best_swap() is none
+  expect game.is_spelled() and best_swap(game) is none
 }
 
 test "from any muddle in a challenge, following the hints spells the target" (moves: List<Move>) {
