@@ -4,7 +4,6 @@ import widgets/tooltips
 import ./commands
 import ./controls { Controls }
 import ./gallery { Gallery }
-import ./game { Game }
 import ./help { Help }
 import ./lap_bar { LapBar }
 import ./machine { Machine }
@@ -17,13 +16,14 @@ import ./rounds
 import ./saved
 import ./scores { Scores }
 import ./sound { BrowserSpeaker, Speaker }
+import ./stars
 import ./word_row { WordRow }
 
 with Speaker = BrowserSpeaker {}
 
 // Only a swap can earn stars, whatever handlers and tasks the page has.
 claim never uses saved.record except [play.swap]
-claim never uses Scores.record except [Game.record_win]
+claim never uses Scores.record except [stars.record_win]
 
 // Nothing else can overwrite or erase what's saved.
 claim never uses Storage.set except [saved.record, saved.keep, saved.set_pace, saved.toggle_sound]

@@ -4,6 +4,7 @@ import ./commands { Command }
 import ./play
 import ./scores { most_stars }
 import ./star_row { StarRow }
+import ./stars { over_par }
 import ./wheels { Pair }
 
 pub view Controls() {
@@ -135,9 +136,9 @@ fn verdict() -> Text {
     return "That's par, the fewest that can do it in {laps.with_noun("lap", "laps")}!"
   }
 
-  if play.game.over_par() == 0 {
+  if over_par(play.game) == 0 {
     return "That's par. Do it without a hint for the third star."
   }
 
-  "That's {play.game.over_par()} over par."
+  "That's {over_par(play.game)} over par."
 }

@@ -1,12 +1,9 @@
-// One attempt at a puzzle.
+// One attempt at a puzzle, and the moves that can be made in it.
 import ./finishes { is_in_order }
 import ./hints { Hint, after_going_back, find_hint, is_best_swap, is_true_in_challenge }
 import ./puzzle { Puzzle }
-import ./scores { Scores, Stars, stars_for }
 import ./search { Route, followed }
-import ./wheels { Letters, Pair, Wheels, home_once_a_lap, most_letters }
-
-part proofs/game
+import ./wheels { Letters, Pair, home_once_a_lap, one_step_into_the_lap }
 
 pub type Game {
   pub readonly puzzle: Puzzle,
@@ -88,7 +85,7 @@ pub fn Game.meeting(self) -> Pair { @puzzle.wheels.pair_at(@step) }
 pub fn Game.is_right(self, place: Int) -> Bool { @letters[place] == @puzzle.target[place] }
 
 // How many of these letters are where the target has them.
-spec fn in_place(letters: Letters, target: Letters) -> Int {
+pub spec fn in_place(letters: Letters, target: Letters) -> Int {
   range_list(0, letters.size).count(place => letters.get(place) == target.get(place))
 }
 
@@ -157,54 +154,6 @@ pub fn Game.can_turn_back(self) -> Bool {
     == (not @is_won() and if @puzzle.mode == :laps { @step > 0 and not @swaps.has(@step) })
 
   not @is_won() and (@puzzle.mode == :ordinary or @step > (@swaps.last() else 0))
-}
-
-// Every challenge can be won in its par, by swaps that the game allows.
-pub proof fn challenge_can_be_won(played: Puzzle) {
-  require played.mode == :laps
-  claim Game.replayed(played, played.solution, false) is some(game)
-    and game.is_spelled()
-    and game.stars() == 3
-}
-
-pub fn Game.over_par(self) -> Int { @swaps.size - @puzzle.par() }
-
-// What the game earns, once the word is spelled.
-pub fn Game.stars(self) -> Stars {
-  spec par = @puzzle.solution.size
-  claim (result == 3) == (@swaps.size == par and not @was_hinted)
-  claim if @is_spelled() { (result >= 2) == (@swaps.size <= par + 2) }
-
-  // A round with no stars counts as not won.
-  claim result >= 1
-
-  stars_for(@over_par(), @was_hinted)
-}
-
-// A spelled word is sure to win, so it counts even if the player leaves before the wheels are home.
-pub fn Game.record_win(self, edit earned: Scores) {
-  spec title = @puzzle.title()
-
-  // An unfinished word never earns a star.
-  claim if not @is_spelled() { identical(earned, old earned) }
-
-  // A win's stars go to its own round, unless that has more, and to no other.
-  claim if @is_spelled() {
-    earned.stars(title) == max(@stars(), (old earned).stars(title))
-  }
-
-  claim every other: Text {
-    other == title or earned.best.get(other) == (old earned).best.get(other)
-  }
-
-  // A win on other wheels never changes a built-in round's stars, which are under a usual title.
-  claim if @puzzle.wheels != @puzzle.usual_wheels {
-    every other: Puzzle {
-      earned.stars(other.usual_title()) == (old earned).stars(other.usual_title())
-    }
-  }
-
-  if @is_spelled() { earned.record(@puzzle.title(), @stars()) }
 }
 
 // Whether one step comes straight after another. In ordinary play, that goes round the lap.
@@ -358,38 +307,4 @@ pub fn Game.way_back(self) -> (Int, Int)? {
 
   :back_to(count, at) = try @hint else return none
   (@swaps.size - count, (@swaps.get(count) else @step) - at)
-}
-
-// How far the drawn object has changed. It's 0 at the start and 1 when every letter is right, and
-// falls toward -1 if letters that began in the right place are moved out of it.
-pub fn Game.progress(self) -> F64 {
-  spec now = in_place(@letters, @puzzle.target)
-  spec at_start = in_place(@puzzle.start, @puzzle.target)
-  claim never panics
-  claim -1.0 <= result <= 1.0
-  claim (result == 1.0) == @is_spelled()
-  claim (result == 0.0) == (now == at_start) and (result < 0.0) == (now < at_start)
-
-  right_at_start = Game(@puzzle).right_count()
-  gained = @right_count() - right_at_start
-  proof all_in_place(@letters, @puzzle.target)
-  proof all_in_place(@puzzle.start, @puzzle.target)
-  most = if gained < 0 { right_at_start } else { @letters.size - right_at_start }
-  proof fraction_is_in_range(gained, most)
-  F64(gained) / F64(most)
-}
-
-// The picture is farther along exactly when more letters are right.
-pub proof fn progress_follows_the_letters(one: Game, other: Game) {
-  require identical(one.puzzle, other.puzzle)
-  claim (one.progress() < other.progress()) == (one.right_count() < other.right_count())
-
-  spec at_start = in_place(one.puzzle.start, one.puzzle.target)
-  spec first = one.right_count() - at_start
-  spec second = other.right_count() - at_start
-  all_in_place(one.puzzle.start, one.puzzle.target)
-  if first < 0 and second < 0 { fractions_keep_order(first, second, at_start) }
-  if first >= 0 and second >= 0 {
-    fractions_keep_order(first, second, one.letters.size - at_start)
-  }
 }

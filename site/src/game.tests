@@ -1,5 +1,7 @@
 import ./hints { best_swap, finish_from }
+import ./progress { progress_of }
 import ./search { shortest_route }
+import ./stars { stars_of }
 
 fn lemon() -> Game { Game(Puzzle.between("lemon", "melon")) }
 
@@ -17,7 +19,7 @@ test "a spelled word wins only when both wheels are back at their marks" {
     game.turn()
   }
 
-  expect game.is_won() and game.swaps == [3] and game.progress() == 1.0
+  expect game.is_won() and game.swaps == [3] and progress_of(game) == 1.0
 }
 
 test "a spelled word spins home by the rest of its lap, and no farther" {
@@ -41,11 +43,11 @@ test "undo goes back to the last swap, even from a later lap" {
   game.turn_back()
   game.swap()
   expect game.letters == "NEMOL".bytes and game.right_count() == 2
-  expect game.progress() == -1.0 / 3.0
+  expect progress_of(game) == -1.0 / 3.0
   game.turn_by(9)
   game.undo()
   expect game.letters == "LEMON".bytes and game.step == 5 and game.swaps.is_empty()
-  expect game.progress() == 0.0
+  expect progress_of(game) == 0.0
 }
 
 test "undo takes back only the last of several swaps" {
@@ -67,29 +69,6 @@ test "the wheels of a won game don't turn either way" {
   expect game.step == 0
   game.turn_back()
   expect game.step == 0
-}
-
-test "progress is -1 with no letter right, unless none was right at the start" {
-  (start, target, progress) = each(("lemon", "melon", -1.0), ("lemon", "emonl", 0.0))
-  var game = Game(Puzzle.between(start, target))
-  for _ in 0..2 {
-    game.turn()
-    game.swap()
-  }
-
-  expect game.letters == "ONMLE".bytes and game.progress() == progress
-}
-
-test "a game is recorded only once its word is spelled" {
-  var game = lemon(), earned = Scores {}
-  game.swap()
-  game.record_win(edit earned)
-  expect earned.best.is_empty()
-  game.undo()
-  game.turn_by(3)
-  game.swap()
-  game.record_win(edit earned)
-  expect earned.best.size == 1 and earned.stars("lemon into melon") == 3
 }
 
 fn challenge(start: Str, target: Str, swaps: Route = []) -> Game {
@@ -129,7 +108,7 @@ test "a spelled challenge spins home by the rest of its lap, and isn't out of la
 
   // This one's last swap is at the marks.
   bread = challenge("bread", "beard", swaps: [4, 6])
-  expect bread.is_won() and bread.lap_number() == 2 and bread.stars() == 3
+  expect bread.is_won() and bread.lap_number() == 2 and stars_of(bread) == 3
 }
 
 test "a challenge isn't replayed from swaps that repeat, go back or pass its allowance" {

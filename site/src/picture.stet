@@ -2,6 +2,7 @@
 import ./geometry { mix }
 import ./morph { Morph }
 import ./play
+import ./progress { progress_of }
 import ./puzzle { word }
 import ./rounds { drawings_for }
 
@@ -10,7 +11,7 @@ const morph_ms = 900.0
 pub view Picture() {
   live ends = drawings_for(play.game.puzzle)
   live stages = Morph(@ends.0, @ends.1)
-  live progress = play.game.progress()
+  live progress = progress_of(play.game)
   var shown = @progress
 
   task follow_the_letters {

@@ -8,6 +8,7 @@ import ./puzzle { Puzzle }
 import ./rounds { Round }
 import ./saved
 import ./sound
+import ./stars { stars_of }
 
 // The wheels wait at their marks for long enough to read the word.
 const at_the_marks = Motion { delay: 1.5 }
@@ -25,7 +26,7 @@ pub live is_over = @game.is_won() and @motion.is_settled()
 pub live can_turn_ahead = not @game.is_spelled() and not @game.is_out_of_laps()
 pub live can_turn_back = not @game.is_spelled() and @game.can_turn_back()
 live is_driven = not @is_paused and panels.current is none and @can_turn_ahead
-pub live stars = @game.stars()
+pub live stars = stars_of(@game)
 pub live can_undo = not @game.is_spelled() and not @game.swaps.is_empty()
 
 pub fn swap() {

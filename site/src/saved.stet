@@ -4,6 +4,7 @@ import ./game { Game }
 import ./kept { KeptRound, to_keep }
 import ./preferences { Pace, Preferences, read_preferences }
 import ./scores { Scores, read_scores }
+import ./stars { record_win }
 
 live scores_slot = storage.slot("lemon-into-melon.scores", Scores {}, from_text: read_scores)
 
@@ -34,13 +35,13 @@ pub fn record(played: Game) {
 fn record_ordinary(played: Game) {
   proved require played.puzzle.mode == :ordinary
 
-  @scores_slot.change(it => played.record_win(edit it))
+  @scores_slot.change(it => record_win(played, edit it))
 }
 
 fn record_challenge(played: Game) {
   proved require played.puzzle.mode == :laps
 
-  @challenge_scores_slot.change(it => played.record_win(edit it))
+  @challenge_scores_slot.change(it => record_win(played, edit it))
 }
 
 pub fn keep(played: Game) { @round_slot.change(it => it = to_keep(played, it)) }

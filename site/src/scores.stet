@@ -1,15 +1,9 @@
-// The stars that a win earns, and the best for each pair of words.
+// The best stars for each round, as the browser saves them.
 import json { Json }
 
 pub const most_stars = 3
 
 pub type Stars = Int where 0 <= it <= most_stars
-
-pub table stars_for(over_par: Int, was_hinted: Bool) -> Stars {
-  0     | false => 3
-  0..=2 | _     => 2
-  _     | _     => 1
-}
 
 // These are kept by title, so that rounds can be added or reordered.
 pub data Scores { best: Map<Text, Stars> = Map() }

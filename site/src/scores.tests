@@ -4,9 +4,6 @@ import ./rounds { built_in }
 
 with test_tabs
 
-expect [0, 1, 2, 3].map(over => stars_for(over, false)) == [3, 2, 2, 1]
-expect [0, 1, 2, 3].map(over => stars_for(over, true)) == [2, 2, 2, 1]
-
 // The stars that the gallery shows for the first few rounds.
 fn saved_stars(tab: BrowserTab, rounds: Size = 3) -> List<Int> {
   tab.click("Rounds")

@@ -75,6 +75,11 @@ pub proof fn home_once_a_lap(wheels: Wheels, step: Size) {
   home_only_at_the_start(wheels, into_lap)
 }
 
+pub proof fn one_step_into_the_lap(wheels: Wheels, step: Size) {
+  spec next = step % wheels.steps_per_lap() + 1
+  claim (step + 1) % wheels.steps_per_lap() == if next == wheels.steps_per_lap() { 0 } else { next }
+}
+
 pub proof fn whole_laps_change_nothing(wheels: Wheels, step: Size, laps: Size) {
   require step + laps * wheels.steps_per_lap() <= 1 << 56
   claim wheels.pair_at(step + laps * wheels.steps_per_lap()) == wheels.pair_at(step) by {

@@ -1,4 +1,4 @@
-part of game
+part of progress
 
 proof fn all_in_place(letters: Letters, target: Letters) {
   require letters.size == target.size
@@ -23,9 +23,4 @@ proof fn fraction_is_in_range(part: Int, whole: Int) {
 proof fn fractions_keep_order(one: Int, other: Int, whole: Int) {
   require 1 <= whole <= most_letters and -whole <= one <= whole and -whole <= other <= whole
   claim (F64(one) / F64(whole) < F64(other) / F64(whole)) == (one < other)
-}
-
-proof fn one_step_into_the_lap(wheels: Wheels, step: Size) {
-  spec next = step % wheels.steps_per_lap() + 1
-  claim (step + 1) % wheels.steps_per_lap() == if next == wheels.steps_per_lap() { 0 } else { next }
 }
