@@ -11,12 +11,12 @@ import ./maker { Maker }
 import ./panels { Panel, PanelFrame }
 import ./picture { Picture }
 import ./play
-import ./puzzle { word }
 import ./rounds
 import ./saved
 import ./scores { Scores }
 import ./sound { BrowserSpeaker, Speaker }
 import ./stars
+import ./titles { title_of, word }
 import ./word_row { WordRow }
 
 with Speaker = BrowserSpeaker {}
@@ -57,7 +57,7 @@ view Page() {
     <main>
       <section class="object" aria-label="The word so far">
         <LapBar/>
-        <Picture key={play.game.puzzle.title()}/>
+        <Picture key={title_of(play.game.puzzle)}/>
         <WordRow/>
         <Tally/>
       </section>

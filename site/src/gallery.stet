@@ -7,6 +7,7 @@ import ./rounds { Round, built_in }
 import ./saved
 import ./scores { Scores, most_stars }
 import ./star_row { StarRow }
+import ./titles { title_of }
 
 pub view Gallery() {
   <p class="muted">
@@ -26,7 +27,7 @@ fn total(earned: Scores) -> Text {
 view RoundCard(round: Round) {
   live stars = saved.scores.stars(round.title)
   live challenge_stars = saved.challenge_scores.stars(round.title)
-  live is_current = round.title == play.game.puzzle.title()
+  live is_current = round.title == title_of(play.game.puzzle)
   live drawing = if @stars + @challenge_stars > 0 { round.after } else { round.before }
 
   fn choose() {

@@ -1,8 +1,9 @@
 // The one unfinished round that the browser keeps.
 import json { Json }
 import ./game { Game, can_be_played }
-import ./puzzle { Mode, Puzzle, word }
+import ./puzzle { Mode, Puzzle }
 import ./search { Route }
+import ./titles { word }
 
 // This has no letters. They're worked out from the swaps, so the two can't disagree.
 pub data KeptRound {

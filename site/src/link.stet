@@ -1,6 +1,7 @@
 // A player's own words and wheels are kept in the page's address, so that they can be shared.
 import router
-import ./puzzle { Puzzle, word }
+import ./puzzle { Puzzle }
+import ./titles { word }
 
 // This fails if the address has words or wheels that can't be played.
 pub fn linked_puzzle() -> Puzzle? {

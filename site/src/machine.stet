@@ -2,7 +2,7 @@
 import ./gears { Gear, Gears }
 import ./geometry { Point, origin }
 import ./play
-import ./puzzle { word }
+import ./titles { word }
 
 live layout = Gears.of(play.game.puzzle.wheels)
 live steps = F64(play.game.step) + play.motion.offset()

@@ -1,7 +1,8 @@
 // A form for playing your own pair of words.
 import ./panels
 import ./play
-import ./puzzle { Puzzle, Refusal, fewest_letters }
+import ./puzzle { Puzzle, fewest_letters }
+import ./refusals { Refusal }
 import ./wheels { most_letters }
 
 pub view Maker() {

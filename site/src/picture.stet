@@ -3,8 +3,8 @@ import ./geometry { mix }
 import ./morph { Morph }
 import ./play
 import ./progress { progress_of }
-import ./puzzle { word }
 import ./rounds { drawings_for }
+import ./titles { word }
 
 const morph_ms = 900.0
 

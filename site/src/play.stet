@@ -119,11 +119,7 @@ pub fn next_round() {
 // The kept round is read only here, so that one tab never changes the game in another.
 task open_linked_or_kept_round {
   linked = linked_puzzle() catch refusal {
-    toasts.show(
-      "The {refusal.subject} in that link can't be played. {refusal.reason}",
-      kind: :warning,
-      duration: 10s,
-    )
+    toasts.show(refusal.warning_for_link(), kind: :warning, duration: 10s)
     none
   }
 

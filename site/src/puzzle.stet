@@ -3,7 +3,9 @@
 import json { Json }
 import unicode
 import ./finishes { best_finish, is_in_order }
+import ./refusals { Refusal }
 import ./search { Route, followed, most_arrangements, shortest_route }
+import ./titles { word }
 import ./wheels {
   Letters, Pair, Wheels, home_once_a_lap, laps_repeat, most_letters, whole_laps_change_nothing,
 }
@@ -136,17 +138,6 @@ fn Puzzle.in_fewest_laps(self) -> Puzzle {
   panic("a lap for each swap is always enough")
 }
 
-pub table Refusal | subject: Str | reason: Str {
-  not_letters     | "words"      | "Use just the letters A to Z."
-  wrong_size      | "words"      | "Each word needs from 3 to 8 letters."
-  same_word       | "words"      | "Those are the same word, so there'd be nothing to swap."
-  not_anagrams    | "words"      | "No swaps can do that. Both words need exactly the same letters."
-  not_a_number    | "wheels"     | "Give the letters on the left wheel as a whole number, in digits."
-  empty_wheel     | "wheels"     | "Each wheel needs at least one of the word's letters."
-  equal_wheels    | "wheels"     | "The two wheels can't be the same size."
-  kept_apart      | "wheels"     | "No swaps can do that on those wheels, since some letters never meet."
-}
-
 spec fn is_all_letters(typed: [u8]) -> Bool {
   every byte in typed { 'A' <= byte <= 'Z' }
 }
@@ -175,7 +166,7 @@ pub fn Puzzle.between(first_word: Str, second_word: Str) -> Puzzle fails Refusal
   claim if fails :wrong_size { not sizes_fit }
   claim if fails :same_word { first == second }
   claim if fails :not_anagrams { not is_permutation(first, second) }
-  claim if fails why { why.subject == "words" }
+  claim if fails why { why.fault == :in_words }
 
   (start, target) = (letters_of(first_word), letters_of(second_word))
   if start == target { fail Refusal.same_word }
@@ -246,7 +237,7 @@ pub fn Puzzle.typed(first_word: Str, second_word: Str, left: Str) -> Puzzle fail
     == (words_are_good and (given.is_empty() or (is_number and can_split(first, second, number))))
 
   // A fault in the words comes first, and the reason for refusing a number is true.
-  claim if fails why { (why.subject == "wheels") == words_are_good }
+  claim if fails why { (why.fault == :in_wheels) == words_are_good }
   claim if Puzzle.between(first_word, second_word) fails why { fails why }
   claim if fails :not_a_number { not is_number }
   claim if fails :empty_wheel { is_number and not 0 < number < first.size }
@@ -291,22 +282,6 @@ fn letters_of(word: Str) -> Letters {
   if not capitals.bytes.all(letter => letter is 'A'..='Z') { fail Refusal.not_letters }
   if not fewest_letters <= capitals.size <= most_letters { fail Refusal.wrong_size }
   capitals.bytes
-}
-
-// The letters as a word in a sentence, such as "lemon".
-pub fn word(letters: Letters) -> Text { letters.utf8_lossy().lower_ascii() }
-
-// Stars are saved under this, so the same words on other wheels have another title.
-pub fn Puzzle.title(self) -> Text {
-  if @chosen_left() is some(left) { "{@usual_title()}, split {left}" } else { @usual_title() }
-}
-
-pub fn Puzzle.usual_title(self) -> Text { "{word(@start)} into {word(@target)}" }
-
-// A win on chosen wheels can't be taken for one on the usual wheels, of these words or any others.
-pub proof fn chosen_wheels_have_their_own_title(chosen: Puzzle, other: Puzzle) {
-  require chosen.wheels != chosen.usual_wheels
-  claim chosen.title() != other.usual_title()
 }
 
 // What a link or a kept round holds is enough to settle the wheels, the allowance and the par.

@@ -1,9 +1,10 @@
 import random
 import ./helpers { usual_wheels }
+import ./titles { title_of }
 
 expect Puzzle.between("lemon", "melon").par() == 1
-expect Puzzle.between(" Lemon ", "MELON").title() == "lemon into melon"
-expect Puzzle.between("\u{feff}lemon", "melon\u{202f}").title() == "lemon into melon"
+expect title_of(Puzzle.between(" Lemon ", "MELON")) == "lemon into melon"
+expect title_of(Puzzle.between("\u{feff}lemon", "melon\u{202f}")) == "lemon into melon"
 expect Puzzle.between("cat", "act").wheels == Wheels { left: 1, right: 2 }
 
 expect Puzzle.between("lemon", "mango") fails Refusal.not_anagrams
@@ -102,18 +103,13 @@ test "choosing the usual number is the same as choosing none" {
   expect usual.split_after(1).chosen_left() == 1 and usual.split_after(1).split_after(4) == usual
 }
 
-test "each split of the same words has its own title, and the usual one's is as it always was" {
-  titles = ["1", "2", "3", "4"].map(left => Puzzle.typed("lemon", "melon", left).title())
-  expect titles[1] == "lemon into melon" and Set.of(titles).size == 4
-}
-
 test "a challenge goes by the chosen wheels, and keeps them" {
   (start, target, left, laps, par) =
     each(("earth", "heart", "4", 4, 4), ("alert", "alter", "3", 1, 2))
   ordinary = Puzzle.typed(start, target, left)
   challenge = ordinary.in_mode(:laps)
   expect challenge.allowance() == laps and challenge.par() == par
-  expect challenge.title() == ordinary.title() and challenge.in_mode(:ordinary) == ordinary
+  expect title_of(challenge) == title_of(ordinary) and challenge.in_mode(:ordinary) == ordinary
 }
 
 // A separate program found these, and that no words on any wheels need more swaps, or more laps.

@@ -10,6 +10,7 @@ import ./art/six_letters { lifebuoy, padlock, parrot, raptor }
 import ./drawing { Drawing }
 import ./puzzle { Puzzle }
 import ./scores { Scores }
+import ./titles { title_of, usual_title_of }
 
 // This holds words and not a Puzzle, since the prover can't show a Puzzle's claims of a constant.
 pub data Round {
@@ -40,7 +41,7 @@ pub const built_in: List<Round> = [
 fn round(start: Str, before: Drawing, target: Str, after: Drawing) -> Round {
   solved = Puzzle.between(start, target)
   allowance = solved.in_mode(:laps).allowance() else panic("a challenge has an allowance")
-  Round { start, target, title: solved.title(), par: solved.par(), allowance, before, after }
+  Round { start, target, title: title_of(solved), par: solved.par(), allowance, before, after }
 }
 
 pub fn Round.puzzle(self) -> Puzzle {
@@ -48,11 +49,13 @@ pub fn Round.puzzle(self) -> Puzzle {
 }
 
 // This is none for a player's own words, and for a built-in pair on other wheels.
-pub fn position_of(played: Puzzle) -> Int? { built_in.find_where(it => it.title == played.title()) }
+pub fn position_of(played: Puzzle) -> Int? {
+  built_in.find_where(it => it.title == title_of(played))
+}
 
 // A built-in pair has its pictures on any wheels.
 pub fn drawings_for(played: Puzzle) -> (Drawing, Drawing) {
-  found = built_in.first_where(it => it.title == played.usual_title()) else return (egg, chick)
+  found = built_in.first_where(it => it.title == usual_title_of(played)) else return (egg, chick)
   (found.before, found.after)
 }
 

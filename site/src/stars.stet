@@ -2,6 +2,7 @@
 import ./game { Game }
 import ./puzzle { Puzzle }
 import ./scores { Scores, Stars }
+import ./titles { title_of, usual_title_of }
 
 table stars_for(swaps_over: Int, was_hinted: Bool) -> Stars {
   0     | false => 3
@@ -25,7 +26,7 @@ pub fn stars_of(game: Game) -> Stars {
 
 // A spelled word is sure to win, so it counts even if the player leaves before the wheels are home.
 pub fn record_win(game: Game, edit earned: Scores) {
-  spec title = game.puzzle.title()
+  spec title = title_of(game.puzzle)
 
   // An unfinished word never earns a star.
   claim if not game.is_spelled() { identical(earned, old earned) }
@@ -42,11 +43,11 @@ pub fn record_win(game: Game, edit earned: Scores) {
   // A win on other wheels never changes a built-in round's stars, which are under a usual title.
   claim if game.puzzle.wheels != game.puzzle.usual_wheels {
     every other: Puzzle {
-      earned.stars(other.usual_title()) == (old earned).stars(other.usual_title())
+      earned.stars(usual_title_of(other)) == (old earned).stars(usual_title_of(other))
     }
   }
 
-  if game.is_spelled() { earned.record(game.puzzle.title(), stars_of(game)) }
+  if game.is_spelled() { earned.record(title_of(game.puzzle), stars_of(game)) }
 }
 
 // Every challenge can be won in its par, by swaps that the game allows.

@@ -1,7 +1,7 @@
 // The word as it would read at the marks, with the target under it.
 import ./geometry { Point }
 import ./play
-import ./puzzle { word }
+import ./titles { word }
 
 const spacing = 56.0
 const gap_between_wheels = 18.0
