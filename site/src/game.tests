@@ -1,9 +1,10 @@
 import ./hints { best_swap, finish_from }
 import ./progress { progress_of }
+import ./reading { read_words }
 import ./search { shortest_route }
 import ./stars { stars_of }
 
-fn lemon() -> Game { Game(Puzzle.between("lemon", "melon")) }
+fn lemon() -> Game { Game(read_words("lemon", "melon")) }
 
 fn Game.turn_by(edit self, steps: Int) {
   for _ in 0..steps { @turn() }
@@ -23,7 +24,7 @@ test "a spelled word wins only when both wheels are back at their marks" {
 }
 
 test "a spelled word spins home by the rest of its lap, and no farther" {
-  var game = Game(Puzzle.between("lemon", "oemln"))
+  var game = Game(read_words("lemon", "oemln"))
   game.turn()
   game.swap()
   expect game.spin_home() == 5
@@ -32,7 +33,7 @@ test "a spelled word spins home by the rest of its lap, and no farther" {
 }
 
 test "a last swap at the marks wins at once" {
-  var game = Game(Puzzle.between("cat", "act"))
+  var game = Game(read_words("cat", "act"))
   game.swap()
   expect game.is_won()
 }
@@ -63,7 +64,7 @@ test "undo takes back only the last of several swaps" {
 }
 
 test "the wheels of a won game don't turn either way" {
-  var game = Game(Puzzle.between("cat", "act"))
+  var game = Game(read_words("cat", "act"))
   game.swap()
   game.turn()
   expect game.step == 0
@@ -72,7 +73,7 @@ test "the wheels of a won game don't turn either way" {
 }
 
 fn challenge(start: Str, target: Str, swaps: Route = []) -> Game {
-  Game.replayed(Puzzle.between(start, target).in_mode(:laps), swaps, false) else panic("bad swaps")
+  Game.replayed(read_words(start, target).in_mode(:laps), swaps, false) else panic("bad swaps")
 }
 
 test "a challenge stops at both ends of its allowance" {
@@ -172,7 +173,7 @@ test "from any muddle, following the hints spells the target" (moves: List<Move>
     ("rescue", "secure"),
     ("stressed", "desserts"),
   )
-  var game = Game(Puzzle.between(start, target))
+  var game = Game(read_words(start, target))
   for move in moves { game.make(move) }
 
   shortest =

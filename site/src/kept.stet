@@ -2,6 +2,7 @@
 import json { Json }
 import ./game { Game, can_be_played }
 import ./puzzle { Mode, Puzzle }
+import ./reading { read_words, words_read_back }
 import ./search { Route }
 import ./titles { word }
 
@@ -27,7 +28,7 @@ fn KeptRound.is_of(self, played: Puzzle) -> Bool {
 
 // This is none if the words or the wheels can't be played.
 pub fn KeptRound.puzzle(self) -> Puzzle? {
-  usual = Puzzle.between(@start, @target) catch _ { return none }
+  usual = read_words(@start, @target) catch _ { return none }
   usual.split_after(@left else usual.wheels.left).in_mode(@mode) catch _ { return none }
 }
 
@@ -107,6 +108,6 @@ pub proof fn kept_round_has_the_same_puzzle(latest: Game, earlier: KeptRound?) {
     and again.end == played.end
     and again.par() == played.par()
 
-  puzzle.words_read_back(played)
+  words_read_back(played)
   if to_keep(latest, earlier)?.puzzle() is some(again) { puzzle.is_the_same_round(again, played) }
 }

@@ -1,4 +1,6 @@
-fn lemon() -> Puzzle { Puzzle.between("lemon", "melon") }
+import ./reading { read_words }
+
+fn lemon() -> Puzzle { read_words("lemon", "melon") }
 
 fn lemon_after(swaps: Route) -> KeptRound {
   KeptRound { start: "lemon", target: "melon", swaps, was_hinted: true }
@@ -20,7 +22,7 @@ test "a round isn't resumed with a step outside the lap, or once its word has be
 
 test "a round belongs to both of its words, in their order" {
   (start, target) = each(("lemon", "nolem"), ("nolem", "melon"), ("melon", "lemon"))
-  expect lemon_after([0]).resumed(Puzzle.between(start, target)) is none
+  expect lemon_after([0]).resumed(read_words(start, target)) is none
 }
 
 test "a spelled word clears just its own round" {

@@ -1,7 +1,8 @@
 // A form for playing your own pair of words.
 import ./panels
 import ./play
-import ./puzzle { Puzzle, fewest_letters }
+import ./puzzle { fewest_letters }
+import ./reading { read_puzzle }
 import ./refusals { Refusal }
 import ./wheels { most_letters }
 
@@ -12,7 +13,7 @@ pub view Maker() {
   var refusal: Refusal? = none
 
   fn submit() {
-    made = Puzzle.typed(@start, @target, @left) catch why {
+    made = read_puzzle(@start, @target, @left) catch why {
       @refusal = why
       return
     }

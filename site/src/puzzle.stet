@@ -1,11 +1,9 @@
 // A pair of words that can be played, on two wheels and in one mode. Each begins with
 // `Puzzle.between`.
 import json { Json }
-import unicode
 import ./finishes { best_finish, is_in_order }
 import ./refusals { Refusal }
 import ./search { Route, followed, most_arrangements, shortest_route }
-import ./titles { word }
 import ./wheels {
   Letters, Pair, Wheels, home_once_a_lap, laps_repeat, most_letters, whole_laps_change_nothing,
 }
@@ -55,7 +53,7 @@ pub type Puzzle {
     if is_preferred(other, @usual_wheels) { has_no_solution(other, @start, @target) }
   }
 
-pub spec fn is_allowed(route: [Size], mode: Mode, end: Size) -> Bool {
+spec fn is_allowed(route: [Size], mode: Mode, end: Size) -> Bool {
   mode == :ordinary or is_in_order(route, 0, end)
 }
 
@@ -138,37 +136,29 @@ fn Puzzle.in_fewest_laps(self) -> Puzzle {
   panic("a lap for each swap is always enough")
 }
 
-spec fn is_all_letters(typed: [u8]) -> Bool {
+pub spec fn is_all_letters(typed: [u8]) -> Bool {
   every byte in typed { 'A' <= byte <= 'Z' }
 }
 
-// Splits the word as evenly as a solution allows. Wheels whose sizes share a factor keep some
-// letters apart for ever, so being anagrams isn't always enough.
-pub fn Puzzle.between(first_word: Str, second_word: Str) -> Puzzle fails Refusal {
-  spec first = unicode.trim(first_word).upper_ascii().bytes
-  spec second = unicode.trim(second_word).upper_ascii().bytes
-  spec are_letters = is_all_letters(first) and is_all_letters(second)
-  spec sizes_fit = 3 <= first.size <= 8 and 3 <= second.size <= 8
+// Ordinary play, with the word split as evenly as a solution allows. Wheels whose sizes share a
+// factor keep some letters apart for ever, so being anagrams isn't always enough.
+pub fn Puzzle.between(start: Letters, target: Letters) -> Puzzle fails Refusal {
+  proved require is_all_letters(start) and fewest_letters <= start.size <= most_letters
+  proved require is_all_letters(target)
   claim terminates
   claim never panics
+  claim succeeds == (start != target and is_permutation(start, target))
   claim if succeeds {
-    result.start == first and result.target == second and result.mode == :ordinary
+    result.start == start
+      and result.target == target
+      and result.mode == :ordinary
+      and result.wheels == result.usual_wheels
   }
 
-  claim if succeeds { result.wheels == result.usual_wheels }
+  claim if fails why {
+    why == if start == target { Refusal.same_word } else { :not_anagrams }
+  }
 
-  // Any two anagrams of 3 to 8 letters are accepted, and nothing else is.
-  claim succeeds
-    == (are_letters and sizes_fit and first != second and is_permutation(first, second))
-
-  // The reason that a player is given is true.
-  claim if fails :not_letters { not are_letters }
-  claim if fails :wrong_size { not sizes_fit }
-  claim if fails :same_word { first == second }
-  claim if fails :not_anagrams { not is_permutation(first, second) }
-  claim if fails why { why.fault == :in_words }
-
-  (start, target) = (letters_of(first_word), letters_of(second_word))
   if start == target { fail Refusal.same_word }
 
   // The search would find this out too, but only after trying every arrangement.
@@ -204,55 +194,10 @@ pub fn Puzzle.between(first_word: Str, second_word: Str) -> Puzzle fails Refusal
   panic("any anagram has a solution with one letter on the left wheel")
 }
 
-spec fn can_split(start: Letters, target: Letters, left: Int) -> Bool {
+pub spec fn can_split(start: Letters, target: Letters, left: Int) -> Bool {
   any wheels: Wheels {
     wheels.left == left and not has_no_solution(wheels, start, target)
   }
-}
-
-// Ordinary play, from what's typed in the form or given in a link. The words are judged first.
-pub fn Puzzle.typed(first_word: Str, second_word: Str, left: Str) -> Puzzle fails Refusal {
-  spec first = unicode.trim(first_word).upper_ascii().bytes
-  spec second = unicode.trim(second_word).upper_ascii().bytes
-  spec given = unicode.trim(left).bytes
-  spec is_number = every byte in given { '0' <= byte <= '9' }
-  spec number = value_of_digits(given, 10)
-  spec words_are_good = Puzzle.between(first_word, second_word) succeeds
-  claim terminates
-  claim never panics
-  claim if succeeds {
-    result.start == first and result.target == second and result.mode == :ordinary
-  }
-
-  claim if succeeds {
-    if given.is_empty() {
-      result.wheels == result.usual_wheels
-    } else {
-      result.wheels.left == number
-    }
-  }
-
-  // Any split with a solution is accepted, and nothing else is.
-  claim succeeds
-    == (words_are_good and (given.is_empty() or (is_number and can_split(first, second, number))))
-
-  // A fault in the words comes first, and the reason for refusing a number is true.
-  claim if fails why { (why.fault == :in_wheels) == words_are_good }
-  claim if Puzzle.between(first_word, second_word) fails why { fails why }
-  claim if fails :not_a_number { not is_number }
-  claim if fails :empty_wheel { is_number and not 0 < number < first.size }
-  claim if fails :equal_wheels { is_number and 2 * number == first.size }
-  claim if fails :kept_apart {
-    is_number and 0 < number < first.size and 2 * number != first.size
-  }
-
-  usual = Puzzle.between(first_word, second_word)
-  digits = unicode.trim(left)
-  if digits.is_empty() { return usual }
-  if not digits.bytes.all(byte => byte.is_digit()) { fail Refusal.not_a_number }
-
-  // A number that's too large for an Int leaves nothing for the right wheel.
-  usual.split_after(digits.parse_digits(10) else fail Refusal.empty_wheel)
 }
 
 // The same words with this many letters on the left wheel, and the par for those wheels.
@@ -277,14 +222,7 @@ pub fn Puzzle.split_after(self, left: Int) -> Puzzle fails Refusal {
   Puzzle { ..self, wheels, end: wheels.steps_per_lap(), solution }
 }
 
-fn letters_of(word: Str) -> Letters {
-  capitals = unicode.trim(word).upper_ascii()
-  if not capitals.bytes.all(letter => letter is 'A'..='Z') { fail Refusal.not_letters }
-  if not fewest_letters <= capitals.size <= most_letters { fail Refusal.wrong_size }
-  capitals.bytes
-}
-
-// What a link or a kept round holds is enough to settle the wheels, the allowance and the par.
+// The words, the chosen number and the mode are enough to settle the wheels, the allowance and par.
 pub proof fn is_the_same_round(one: Puzzle, other: Puzzle) {
   require one.start == other.start and one.target == other.target
   require one.chosen_left() == other.chosen_left() and one.mode == other.mode
@@ -292,19 +230,4 @@ pub proof fn is_the_same_round(one: Puzzle, other: Puzzle) {
 
   has_no_more_laps(one, other)
   has_no_more_laps(other, one)
-}
-
-// Reading back what a link holds gives the same words on the same wheels, with the same par.
-pub proof fn a_link_gives_the_same_round(sent: Puzzle) {
-  spec left = if sent.chosen_left() is some(number) { "{number}" } else { "" }
-  spec got = Puzzle.typed(word(sent.start), word(sent.target), left).in_mode(sent.mode)
-  claim got.start == sent.start and got.target == sent.target and got.wheels == sent.wheels
-  claim got.mode == sent.mode and got.end == sent.end and got.par() == sent.par()
-
-  words_read_back(sent)
-  nothing_to_trim(left)
-  prove can_split(sent.start, sent.target, sent.wheels.left)
-  prove Puzzle.typed(word(sent.start), word(sent.target), left) succeeds
-  prove got.usual_wheels == sent.usual_wheels
-  is_the_same_round(got, sent)
 }

@@ -9,6 +9,7 @@ import ./art/seven_letters {
 import ./art/six_letters { lifebuoy, padlock, parrot, raptor }
 import ./drawing { Drawing }
 import ./puzzle { Puzzle }
+import ./reading { read_words }
 import ./scores { Scores }
 import ./titles { title_of, usual_title_of }
 
@@ -39,13 +40,13 @@ pub const built_in: List<Round> = [
 ]
 
 fn round(start: Str, before: Drawing, target: Str, after: Drawing) -> Round {
-  solved = Puzzle.between(start, target)
+  solved = read_words(start, target)
   allowance = solved.in_mode(:laps).allowance() else panic("a challenge has an allowance")
   Round { start, target, title: title_of(solved), par: solved.par(), allowance, before, after }
 }
 
 pub fn Round.puzzle(self) -> Puzzle {
-  Puzzle.between(@start, @target) catch _ { panic("these words were solved in the build") }
+  read_words(@start, @target) catch _ { panic("these words were solved in the build") }
 }
 
 // This is none for a player's own words, and for a built-in pair on other wheels.
