@@ -1,10 +1,11 @@
 // The one unfinished round that the browser keeps.
 import json { Json }
-import ./game { Game, can_be_played }
+import ./game { Game }
 import ./puzzle { Mode, Puzzle }
 import ./reading { read_words, words_read_back }
 import ./search { Route }
 import ./titles { word }
+import ./wheels { Wheels }
 
 // This has no letters. They're worked out from the swaps, so the two can't disagree.
 pub data KeptRound {
@@ -19,17 +20,28 @@ pub data KeptRound {
 
 KeptRound is Json
 
+fn KeptRound.left_size(self, usual: Wheels) -> Int { @left else usual.left }
+
 fn KeptRound.is_of(self, played: Puzzle) -> Bool {
   @start == word(played.start)
     and @target == word(played.target)
     and @mode == played.mode
-    and (@left else played.usual_wheels.left) == played.wheels.left
+    and @left_size(played.usual_wheels) == played.wheels.left
+}
+
+// A claim that calls `is_of` would still hold after a slip there. So the claims also ask this,
+// which says part of the same without sharing its code.
+spec fn KeptRound.has_mode_and_wheels_of(self, played: Puzzle) -> Bool {
+  @mode == played.mode and match @left {
+    some(chosen) => played.wheels.left == chosen
+    none => played.wheels.left == played.usual_wheels.left
+  }
 }
 
 // This is none if the words or the wheels can't be played.
 pub fn KeptRound.puzzle(self) -> Puzzle? {
   usual = read_words(@start, @target) catch _ { return none }
-  usual.split_after(@left else usual.wheels.left).in_mode(@mode) catch _ { return none }
+  usual.split_after(@left_size(usual.wheels)).in_mode(@mode) catch _ { return none }
 }
 
 // This is none if the round is of other words, other wheels or the other mode, makes no sense or is
@@ -40,8 +52,7 @@ pub fn KeptRound.resumed(self, played: Puzzle) -> Game? {
   claim if result is some(back) {
     @is_of(played)
       and identical(back.puzzle, played)
-      and back.puzzle.mode == @mode
-      and back.puzzle.wheels.left == (@left else played.usual_wheels.left)
+      and @has_mode_and_wheels_of(back.puzzle)
       and not back.is_spelled()
       and back.swaps == @swaps
       and back.was_hinted == @was_hinted
@@ -70,13 +81,10 @@ pub fn to_keep(latest: Game, earlier: KeptRound?) -> KeptRound? {
     result == if earlier is some(round) and not round.is_of(latest.puzzle) { earlier } else { none }
   }
 
-  claim if latest.is_spelled() and earlier is some(round) and round.mode != latest.puzzle.mode {
-    result == earlier
-  }
-
+  // The claim above takes `is_of` on trust, and this one guards against a slip in it.
   claim if latest.is_spelled()
       and earlier is some(round)
-      and (round.left else latest.puzzle.usual_wheels.left) != latest.puzzle.wheels.left {
+      and not round.has_mode_and_wheels_of(latest.puzzle) {
     result == earlier
   }
 

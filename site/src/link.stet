@@ -12,13 +12,10 @@ pub fn linked_puzzle() -> Puzzle? {
 }
 
 pub fn show_in_address(played: Puzzle) {
-  (start, target) = (word(played.start), word(played.target))
-  match (played.chosen_left(), played.mode) {
-    (none, :ordinary) => router.replace("?turn={start}&into={target}")
-    (none, :laps) => router.replace("?turn={start}&into={target}&mode=laps")
-    (some(left), :ordinary) => router.replace("?turn={start}&into={target}&left={left}")
-    (some(left), :laps) => router.replace("?turn={start}&into={target}&left={left}&mode=laps")
-  }
+  var address: Href = "?turn={word(played.start)}&into={word(played.target)}"
+  if played.chosen_left() is some(left) { address = "{address}&left={left}" }
+  if played.mode == :laps { address = "{address}&mode=laps" }
+  router.replace(address)
 }
 
 // A link whose wheels were refused doesn't count, even if it has the words that are being played.

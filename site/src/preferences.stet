@@ -1,4 +1,5 @@
 import json { Json }
+import ./salvage { read_or_salvage }
 
 pub table Pace | label: Str | seconds_a_step: F64 {
   gentle       | "Gentle"   | 2.2
@@ -12,12 +13,9 @@ pub data Preferences { pace: Pace = :steady, has_sound: Bool = true }
 Preferences is Json
 
 // A setting that's damaged or missing takes its usual value. This is none if nothing can be read.
-pub fn read_preferences(text: Str) -> Preferences? {
-  // Reading it as a Preferences first is what lets Stet check later changes to that saved type.
-  if json.try_decode<Preferences>(text) is some(intact) { return intact }
+pub fn read_preferences(text: Str) -> Preferences? { read_or_salvage(text, valid_settings) }
 
-  options = json.Options { allow_duplicates: true, keep_deeper_raw: true }
-  saved = json.parse_with(text, options) catch _ { return none }
+fn valid_settings(saved: json.Node) -> Preferences? {
   usual = Preferences {}
 
   Preferences {

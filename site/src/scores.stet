@@ -1,5 +1,6 @@
 // The best stars for each round, as the browser saves them.
 import json { Json }
+import ./salvage { read_or_salvage }
 
 pub const most_stars = 3
 
@@ -28,13 +29,9 @@ pub fn Scores.record(edit self, title: Str, stars: Stars) {
 }
 
 // Reads saved scores, and leaves out any that's damaged. This is none if nothing can be read.
-pub fn read_scores(text: Str) -> Scores? {
-  // Reading it as a Scores first is what lets Stet check later changes to that saved type.
-  if json.try_decode<Scores>(text) is some(intact) { return intact }
+pub fn read_scores(text: Str) -> Scores? { read_or_salvage(text, valid_scores) }
 
-  options = json.Options { allow_duplicates: true, keep_deeper_raw: true }
-  saved = json.parse_with(text, options) catch _ { return none }
-
+fn valid_scores(saved: json.Node) -> Scores? {
   var entries = List<(Text, Stars?)>()
   for entry in try saved.at("best").as_object() {
     entries.push((entry.name, stars_in(entry.value)))
