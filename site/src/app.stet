@@ -1,10 +1,10 @@
 import icons { Icon }
 import widgets/toasts
 import widgets/tooltips
-import ./commands
 import ./controls { Controls }
 import ./gallery { Gallery }
 import ./help { Help }
+import ./keys
 import ./lap_bar { LapBar }
 import ./machine { Machine }
 import ./maker { Maker }
@@ -33,7 +33,7 @@ claim never uses Speaker.play except [sound.tune]
 claim never uses sound.pluck except [BrowserSpeaker.play]
 
 view Page() {
-  <div class="page" on.keydown={commands.press_key(event)}>
+  <div class="page" on.keydown={keys.press_in_game(event)}>
     <header>
       <hgroup>
         if play.position is some(position) {
@@ -67,7 +67,7 @@ view Page() {
       </section>
     </main>
     if panels.current is some(panel) {
-      <PanelFrame panel={panel}>
+      <PanelFrame panel={panel} on.keydown={keys.press_in_dialog(value)}>
         match panel {
           :rounds => <Gallery/>
           :maker => <Maker/>

@@ -43,7 +43,7 @@ pub view Controls() {
 fn click_big(event: PointerEvent) {
   // A double click on "Next round" mustn't make that round's first swap.
   if event.click_count > 1 and play.game.swaps.is_empty() { return }
-  commands.run(:swap)
+  commands.run(:swap_or_go_on)
 }
 
 view ComingUp() {

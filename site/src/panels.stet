@@ -14,12 +14,12 @@ pub fn open(panel: Panel) { @current = panel }
 
 pub fn close() { @current = none }
 
-pub view PanelFrame(panel: Panel, children: view()) {
+pub view PanelFrame(panel: Panel, children: view(), on.keydown: KeyEvent) {
   <dialog.Dialog
     class="panel-{panel.name}"
     aria-label={panel.title}
     on.close={close()}
-    on.keydown={ignore_held_space(event)}
+    on.keydown={on.keydown(event)}
   >
     <header>
       <h2>{panel.title}</h2>
@@ -29,9 +29,4 @@ pub view PanelFrame(panel: Panel, children: view()) {
     </header>
     children()
   </dialog.Dialog>
-}
-
-// If the Space that opened a panel is still held, its repeats mustn't press Close.
-fn ignore_held_space(event: KeyEvent) {
-  if event.key == " " and event.repeat and not event.in_text_field { event.prevent_default() }
 }
