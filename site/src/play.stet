@@ -68,11 +68,17 @@ pub fn turn_back() {
 
 // Otherwise the wheels would run straight out of laps again.
 fn pause_if_out_of_laps() {
-  if @game.is_out_of_laps() { @is_paused = true }
+  if @game.is_out_of_laps() { pause() }
+}
+
+fn pause() {
+  if not @is_paused { toggle_pause() }
 }
 
 pub fn toggle_pause() {
   @is_paused = not @is_paused
+
+  // Wheels that were between two meetings come to rest at the game's.
   @motion.glide(0)
 }
 
@@ -84,7 +90,7 @@ pub fn show_hint() {
   }
 
   // Running wheels would carry a challenge's hint away before it could be read.
-  if @mode == :laps and not @is_paused { toggle_pause() }
+  if @mode == :laps { pause() }
 }
 
 pub fn begin_round(round: Round) {
@@ -125,6 +131,8 @@ task open_linked_or_kept_round {
 
   if kept_game(linked) is some(back) {
     @game = back
+
+    // This isn't `pause`, which would cut short the wait that the wheels begin with.
     if not @game.swaps.is_empty() { @is_paused = true }
     if linked is not none or @position is none { show_in_address(@game.puzzle) }
   } else if linked is some(found) {
