@@ -1,4 +1,5 @@
 @import "stet/look";
+@import "./layouts.css";
 
 @palette { color: #1f6b45; gray: warm }
 
@@ -32,15 +33,3 @@ body { background: var(--paper); color: var(--ink); }
 .tile.hinted > text { fill: #fff; }
 
 svg { user-select: none; }
-
-/* A phone's controls are along the bottom, so a message goes over the card, and needs no room below
-   the page. One that Stet has moved into a dialog stays at the bottom, clear of Close. */
-@media (max-width: 33rem), (max-height: 32rem) and (orientation: landscape) {
-  .toasts:not(dialog *) { --toasts-inset: 3.25rem auto auto 1rem; }
-  #notices:not(dialog *) { inset: 3.75rem auto auto 1rem; }
-  body { padding-bottom: 0; }
-}
-
-@media (max-height: 32rem) and (orientation: landscape) and (width > 33rem) {
-  :is(.toasts, #notices):not(dialog *) { max-width: calc(50vw - 1.75rem); }
-}

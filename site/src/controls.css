@@ -77,27 +77,3 @@
 @media (forced-colors: active) {
   .tool[aria-pressed="true"] { background: Highlight; color: HighlightText; }
 }
-
-@media (max-width: 64rem) {
-  [role="status"] { min-height: 2.6em; font-size: 0.9rem; line-height: 1.3; }
-  .main-row { min-height: 5.7rem; }
-  .big { height: 3.25rem; }
-  .tool { font-size: 0.65rem; }
-}
-
-@media (max-height: 42rem) and (orientation: portrait) {
-  .controls { gap: 0.25rem; }
-  .main-row { gap: 0.65rem; min-height: 4.9rem; }
-  .big { height: 2.75rem; font-size: 1.25rem; }
-  .tool { padding-block: 0.2rem; }
-}
-
-/* On a phone that's on its side, these take their places in the grid that app.css lays out. */
-@media (max-height: 32rem) and (orientation: landscape) and (width > 33rem) {
-  .controls { display: contents; }
-  [role="status"] { grid-area: advice; min-height: 2.5em; font-size: 0.85rem; line-height: 1.25; }
-  .main-row { grid-area: swap; gap: 0.55rem; min-height: 4.5rem; }
-  .big { height: 2.5rem; font-size: 1.25rem; }
-  .tools { grid-area: tools; place-self: center; }
-  .tool { padding-inline: 0.1rem; }
-}

@@ -38,25 +38,6 @@ button, p { white-space: nowrap; }
 p { display: flex; gap: 0 0.6rem; margin: 0; font-variant-numeric: tabular-nums; }
 .out { color: #b3322c; }
 
-/* Where the card is narrow, the lap goes above the steps. */
-@media (max-width: 72rem) {
-  p { flex-direction: column; line-height: 1.1; }
-}
-
-/* On an upright screen, it stands beside the picture and takes no height from the wheels. */
-@media (max-width: 56rem) and (orientation: portrait), (max-width: 33rem) {
-  .lap-bar {
-    display: grid;
-    grid-template-rows: auto 2.4em;
-    gap: 0.15rem;
-    font-size: clamp(0.78rem, 3.4vw, 1rem);
-    line-height: 1.2;
-  }
-
-  button { flex-direction: column; align-items: start; gap: 0.2rem; padding-block: 0.2rem; }
-  p { line-height: inherit; }
-}
-
 /* A high-contrast theme would paint the track and the knob in the page's own color. */
 @media (forced-colors: active) {
   .track { forced-color-adjust: none; padding: 1px; border: 1px solid ButtonText; background: ButtonFace; }

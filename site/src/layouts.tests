@@ -1,4 +1,4 @@
-// Measures the page in Chromium, on screens of each layout.
+// Measures the page in Chromium, on screens of each layout in layouts.css.
 import test_tabs { BoundingBox, BrowserTab, css, open_tab, wait }
 import ./helpers { open_paused, press_all, status, swap_as_hinted }
 
