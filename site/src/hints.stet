@@ -12,6 +12,8 @@ pub type Hint = swap_at(step: Size) | back_to(swap_count: Size, step: Size)
 
 pub fn find_hint(game: Game) -> Hint? {
   require not game.is_spelled()
+  claim terminates
+  claim never panics
 
   match game.puzzle.mode {
     :ordinary => best_swap(game).map(step => Hint.swap_at(step))
