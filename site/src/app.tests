@@ -1,5 +1,7 @@
 import test_tabs { css, open_tab, role, wait }
-import ./helpers { in_row, meeting, on_wheels, open_paused, swap, tally }
+import ./helpers {
+  by_wheel, in_row, meeting, on_wheels, open_paused, press_all, prize, status, swap, tally,
+}
 
 with test_tabs
 
@@ -43,6 +45,27 @@ test "the lemon wilts after a bad swap, and becomes a melon when the letters are
   expect tab.is_visible(role(:img, "Picture: melon"))
     and tab.count(yellow) == 0
     and tab.count(red) == 1
+}
+
+test "the round in README.md plays as it's shown, however long the wheels have run" {
+  tab = open_tab("/?turn=bread&into=beard")
+  expect by_wheel(tab) == "BR EAD"
+  wait(each(0s, 5s))
+  tab.press("p")
+  for (keys, word, button) in [
+    ("r", "BREAD", "Swap R and E"),
+    ("right right right right", "BREAD", "Swap R and A"),
+    ("space", "BAERD", "Swap A and R"),
+    ("right right", "BAERD", "Swap A and E"),
+    ("space", "BEARD", "Next round"),
+  ] {
+    press_all(tab, keys)
+    wait(1s)
+    expect in_row(tab) == word and tab.name_of(css(".big")) == button
+  }
+
+  expect tab.is_visible(role(:img, "Picture: beard")) and prize(tab) == 3
+  expect status(tab) == "BEARD in 2 swaps. That's par, and it can't be done in fewer!"
 }
 
 test "muting is remembered" {
